@@ -1,0 +1,90 @@
+// A greenhouse's daily records, and the days that are expected to follow them.
+import time { Date }
+import ./units { DailyLight, DayLength, Temperature }
+
+pub data Day {
+  date: Date,
+  low: Temperature,
+  high: Temperature,
+  light: DailyLight,
+  day_length: DayLength,
+}
+
+pub type ClimateError = no_days | repeated(Date) | gap(Date, Date) | low_above_high(Date)
+
+ClimateError is Shown {
+  fn text(self) -> Text {
+    match self {
+      :no_days => "there are no days"
+      :repeated(date) => "{date} is there twice"
+      :gap(before, after) => "days are missing between {before} and {after}"
+      :low_above_high(date) => "the low is above the high on {date}"
+    }
+  }
+}
+
+// Days are numbered from 0, which is the first record. If there's a year of records or more, their
+// last year repeats after them, and `year_length` is the number of days in it.
+pub type Climate { pub readonly records: List<Day>, year_length: Int? }
+  where records.size > 0
+    and (if year_length is some(length) { 1 <= length <= records.size } else { true })
+
+// Takes the records in any order. A gap is refused, since a killing night could hide in it.
+pub fn Climate.new(take records: List<Day>) -> Climate fails ClimateError {
+  // No record is lost, changed or made up.
+  claim if succeeds { is_permutation(result.records, old records) }
+
+  if records.is_empty() { fail :no_days }
+  records.sort_by(day => day.date.day_number())
+  if records.first_where(day => day.low > day.high) is some(day) { fail :low_above_high(day.date) }
+  for at in 1..records.size {
+    (before, after) = (records[at - 1].date, records[at].date)
+    if before == after { fail :repeated(after) }
+    if time.days_between(before, after) > 1 { fail :gap(before, after) }
+  }
+
+  year_length = last_year_length(records)
+  Climate { records, year_length }
+}
+
+// Returns none if the records cover less than a year.
+fn last_year_length(records: [Day]) -> Int? {
+  has_leap_day = records.last_items(365).any(day => day.date.month == 2 and day.date.day == 29)
+  length = if has_leap_day { 366 } else { 365 }
+  if records.size >= length { length } else { none }
+}
+
+pub fn Climate.repeats(self) -> Bool { @year_length is not none }
+
+// The number of days that `day` can answer for.
+pub fn Climate.horizon(self) -> Size {
+  claim result >= @records.size
+
+  if not @repeats() { return @records.size }
+  calendar_end = Date { year: 9999, month: 12, day: 31 }
+  @records.size + Size(time.days_between(@records[@records.size - 1].date, calendar_end))
+}
+
+pub fn Climate.day(self, number: Size) -> Day {
+  require number < @horizon()
+
+  claim if number < @records.size { result == @records[number] }
+
+  if number < @records.size { return @records[number] }
+  length = @year_length else panic("only records that repeat have days after them")
+  date = @records[0].date.plus_days(number) else panic("the horizon is within the calendar")
+  Day { ..@records[@records.size - length + (number - @records.size) % length], date }
+}
+
+// The days from `start` up to, but not including, `end`.
+pub fn Climate.days(self, start: Size, end: Size) -> List<Day> {
+  require start <= end <= @horizon()
+
+  claim result.size == end - start
+  claim every number in start..end { result[number - start] == @day(number) }
+
+  List.filled_by(end - start, offset => @day(start + offset))
+}
+
+// Returns the number of a recorded day, or none if the date is outside the records.
+pub fn Climate.find(self, date: Date) -> Size? { @records.find_where(day => day.date == date) }

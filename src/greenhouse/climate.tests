@@ -1,0 +1,43 @@
+import ./samples { date, mild_days }
+
+test "records are put in order" {
+  climate = Climate.new(mild_days(5).reversed())
+  expect climate.records == mild_days(5)
+  expect climate.find(date("2026-01-03")) == 2
+  expect climate.find(date("2026-01-06")) is none
+}
+
+test "records with a gap, a repeat or swapped temperatures are refused" {
+  var days = mild_days(3)
+  expect Climate.new([]) fails :no_days
+  expect Climate.new([days[0], days[2]]) fails :gap(_, _)
+  expect Climate.new([days[0], days[1], days[0]]) fails :repeated(_)
+  days[1].low = 20.01
+  expect Climate.new(days) fails :low_above_high(_)
+}
+
+test "less than a year doesn't repeat" {
+  expect Climate.new(mild_days(364)).horizon() == 364
+  expect Climate.new(mild_days(365, from: "2024-01-01")).horizon() == 365
+}
+
+test "every night of the last year comes round again, under a new date" {
+  (from, count, year_length) = each(
+    ("2026-01-01", 365, 365),
+    ("2024-01-01", 366, 366),
+    ("2023-03-01", 366, 366),
+    ("2024-01-01", 900, 365),
+  )
+  var days = mild_days(count, from)
+  for number in 0..count { days[number].low = units.Celsius.units(number) }
+  climate = Climate.new(days)
+  last_year = days.last_items(year_length).map(day => day.low)
+  later = climate.days(count, count + 2 * year_length)
+  expect later.map(day => day.low) == last_year + last_year
+  expect later[0].date == date(from).plus_days(count)
+}
+
+test "the year repeats until the calendar ends" {
+  climate = Climate.new(mild_days(365, from: each("2026-01-01", "9999-01-01")))
+  expect climate.day(climate.horizon() - 1).date == date("9999-12-31")
+}
