@@ -2,6 +2,8 @@
 import time { Date }
 import ./units { DailyLight, DayLength, Temperature }
 
+const calendar_end: time.DayNumber = Date { year: 9999, month: 12, day: 31 }.day_number()
+
 pub data Day {
   date: Date,
   low: Temperature,
@@ -54,6 +56,8 @@ fn last_year_length(records: [Day]) -> Int? {
   if records.size >= length { length } else { none }
 }
 
+pub fn Climate.last_date(self) -> Date { @records[@records.size - 1].date }
+
 pub fn Climate.repeats(self) -> Bool { @year_length is not none }
 
 // The number of days that `day` can answer for.
@@ -61,19 +65,20 @@ pub fn Climate.horizon(self) -> Size {
   claim result >= @records.size
 
   if not @repeats() { return @records.size }
-  calendar_end = Date { year: 9999, month: 12, day: 31 }
-  @records.size + Size(time.days_between(@records[@records.size - 1].date, calendar_end))
+  @records.size + calendar_end - @last_date().day_number()
 }
 
 pub fn Climate.day(self, number: Size) -> Day {
   require number < @horizon()
 
+  claim never panics
   claim if number < @records.size { result == @records[number] }
 
   if number < @records.size { return @records[number] }
   length = @year_length else panic("only records that repeat have days after them")
-  date = @records[0].date.plus_days(number) else panic("the horizon is within the calendar")
-  Day { ..@records[@records.size - length + (number - @records.size) % length], date }
+  beyond = number - @records.size
+  date = Date.from_day_number(@last_date().day_number() + 1 + beyond)
+  Day { ..@records[@records.size - length + beyond % length], date }
 }
 
 // The days from `start` up to, but not including, `end`.

@@ -1,6 +1,7 @@
 // Plain values for the library's tests to vary.
 import time { Date }
-import ./climate { Climate, Day }
+import ./climate { Day }
+import ./crops { Stage }
 
 pub fn date(text: Str) -> Date { Date.read(text) else panic("not a date") }
 
@@ -13,4 +14,19 @@ pub fn mild_days(count: Size, from: Str = "2026-01-01") -> List<Day> {
     light: 12,
     day_length: 12,
   })
+}
+
+// A stage that five mild days complete, within all of its limits.
+pub fn leafing() -> Stage {
+  Stage {
+    name: "leafing",
+    base_temperature: 5,
+    degree_days: 50,
+    max_days: 10,
+    killing_cold: 0,
+    killing_heat: 35,
+    min_light: 10,
+    min_day_length: 10,
+    max_day_length: 16,
+  }
 }

@@ -1,0 +1,22 @@
+// What a crop needs at each stage of its growth.
+import ./units { DailyLight, DayLength, DegreeDays, Temperature }
+
+pub type Name = Text where not it.is_blank(), "can't be blank"
+pub type WarmthNeeded = DegreeDays where it > 0, "must be more than 0"
+pub type DaysAllowed = Int where it > 0, "must be more than 0"
+
+pub data Stage {
+  name: Name,
+  base_temperature: Temperature,      // Only a daily mean above this adds warmth.
+  degree_days: WarmthNeeded,          // The warmth that completes the stage.
+  max_days: DaysAllowed,              // A stage that would take longer has too little warmth.
+  killing_cold: Temperature,          // One low at or below this kills the crop.
+  killing_heat: Temperature? = none,  // So does one high at or above this.
+  min_light: DailyLight = 0,          // The stage's mean has to reach this.
+  min_day_length: DayLength = 0,
+  max_day_length: DayLength = 24,
+} where min_day_length <= max_day_length, "min_day_length is above max_day_length"
+
+pub type Stages = List<Stage> where it.size > 0, "must have at least one stage"
+
+pub data Crop { name: Name, stages: Stages }
