@@ -1,0 +1,33 @@
+import ./samples { leafing, mild_days }
+
+// A lamp of 250 µmol/m²/s gives 0.9 mol an hour.
+const lamp = 250
+
+fn days_of(light: units.DailyLight, day_length: DayLength) -> List<Day> {
+  mild_days(5).map(day => Day { ..day, light, day_length })
+}
+
+test "dim days get the fewest quarters of an hour that are enough" {
+  expect suggest(leafing(), days_of(8.2, 12), lamp) == Lighting { day_length: 14, total_hours: 10 }
+  expect suggest(leafing(), days_of(8.19, 12), lamp)
+    == Lighting { day_length: 14.25, total_hours: 11.25 }
+}
+
+test "short days are lengthened even if they're bright, and longer ones are left alone" {
+  var days = days_of(12, 8)
+  days[0].day_length = 15
+  expect suggest(leafing(), days, lamp) == Lighting { day_length: 10, total_hours: 8 }
+}
+
+test "lighting may reach the longest day, but never pass it" {
+  expect suggest(leafing(), days_of(6.4, 12), lamp)?.day_length == 16
+  expect suggest(leafing(), days_of(6.39, 12), lamp) is none
+  expect suggest(Stage { ..leafing(), max_day_length: 16.1 }, days_of(6.39, 12), lamp)?.day_length
+    == 16.1
+}
+
+test "a polar night can be lit around the clock, and a midnight sun not at all" {
+  stage = Stage { ..leafing(), min_light: 21.6, max_day_length: 24 }
+  expect suggest(stage, days_of(0, 0), lamp) == Lighting { day_length: 24, total_hours: 120 }
+  expect suggest(stage, days_of(21, 24), lamp) is none
+}
