@@ -1,7 +1,7 @@
 // Plain values for the library's tests to vary.
 import time { Date }
 import ./climate { Day }
-import ./crops { Stage }
+import ./crops { Crop, Stage }
 
 pub fn date(text: Str) -> Date { Date.read(text) else panic("not a date") }
 
@@ -29,4 +29,17 @@ pub fn leafing() -> Stage {
     min_day_length: 10,
     max_day_length: 16,
   }
+}
+
+// A hardy stage of three mild days that needs no light, and then `leafing`.
+pub fn salad() -> Crop {
+  sprouting = Stage {
+    name: "sprouting",
+    base_temperature: 5,
+    degree_days: 25,
+    max_days: 10,
+    killing_cold: -5,
+  }
+
+  Crop { name: "Salad", stages: [sprouting, leafing()] }
 }

@@ -1,0 +1,105 @@
+// Follows one sowing through its stages.
+import ./climate { Climate, Day }
+import ./crops { Crop, Stage }
+import ./growth
+import ./lamps { Lamp, Lighting, lamp_hours }
+import ./limits { Shortage, has_enough_daylight, meets_hard_limits, suffers }
+
+// Marginal means that it only passes with lamps.
+pub type Verdict = suitable | marginal | unsuitable
+
+pub type Outcome = met | needs_lamps(Shortage, Lighting) | ruled_out(Shortage)
+
+// A stage has the climate's days from `start` up to, but not including, `end`.
+pub data StageRun { start: Size, end: Size, outcome: Outcome }
+
+// There's a run for each of the crop's stages, in order, as far as the first that's ruled out.
+pub data Sowing { start: Size, runs: List<StageRun> }
+
+pub fn Sowing.verdict(self) -> Verdict {
+  claim (result == :suitable) == every run in @runs { run.outcome is :met }
+  claim (result == :unsuitable) == any run in @runs { run.outcome is :ruled_out(_) }
+
+  if @runs.any(run => run.outcome is :ruled_out(_)) { return :unsuitable }
+  if @runs.all(run => run.outcome is :met) { :suitable } else { :marginal }
+}
+
+// What each outcome promises about a stage's days.
+pub spec fn is_justified(outcome: Outcome, stage: Stage, days: [Day], lamp: Lamp) -> Bool {
+  match outcome {
+    :met => meets_hard_limits(stage, days) and has_enough_daylight(stage, days)
+    :needs_lamps(shortage, lighting) => meets_hard_limits(stage, days)
+      and suffers(stage, days, shortage)
+      and lamps.is_enough(stage, days, lamp, lighting.day_length)
+      and lighting.day_length <= stage.max_day_length
+    :ruled_out(shortage) => suffers(stage, days, shortage)
+      and not (meets_hard_limits(stage, days)
+        and lamps.is_enough(stage, days, lamp, stage.max_day_length))
+  }
+}
+
+fn judge(stage: Stage, days: [Day], lamp: Lamp) -> Outcome {
+  claim is_justified(result, stage, days, lamp)
+
+  if limits.hard_shortage(stage, days) is some(shortage) { return :ruled_out(shortage) }
+  shortage = limits.daylight_shortage(stage, days) else return :met
+  lighting = lamps.suggest(stage, days, lamp) else return :ruled_out(shortage)
+  :needs_lamps(shortage, lighting)
+}
+
+pub spec fn is_sound(run: StageRun, climate: Climate, stage: Stage, lamp: Lamp) -> Bool {
+  run.start <= run.end <= climate.horizon()
+    and run.end - run.start <= stage.max_days
+    and is_justified(run.outcome, stage, climate.days(run.start, run.end), lamp)
+}
+
+// The harm that must never come to a crop that's let through, in terms of the climate's own days.
+pub spec fn is_harmless(run: StageRun, climate: Climate, stage: Stage) -> Bool {
+  run.start < run.end <= climate.horizon()
+    and (every number in run.start..run.end { climate.day(number).low > stage.killing_cold })
+    and (every number in run.start..run.end {
+      if run.outcome is :needs_lamps(_, lighting) {
+        climate.day(number).day_length + lamp_hours(climate.day(number), lighting.day_length)
+          <= stage.max_day_length
+      }
+    })
+}
+
+fn run_stage(climate: Climate, stage: Stage, lamp: Lamp, start: Size) -> StageRun {
+  require start <= climate.horizon()
+
+  claim result.start == start and is_sound(result, climate, stage, lamp)
+  claim result.outcome is :ruled_out(_) or is_harmless(result, climate, stage)
+
+  end = growth.stage_end(climate, stage, start)
+  StageRun { start, end, outcome: judge(stage, climate.days(start, end), lamp) }
+}
+
+// Sows the crop on the recorded day with this number.
+pub fn sow(climate: Climate, crop: Crop, lamp: Lamp, start: Size) -> Sowing {
+  require start < climate.records.size
+
+  // Each growing day belongs to exactly one stage, since each stage starts where the last ended.
+  claim 1 <= result.runs.size <= crop.stages.size
+  claim result.start == start and result.runs[0].start == start
+  claim every at in 1..result.runs.size { result.runs[at].start == result.runs[at - 1].end }
+
+  // Each stage is judged by its own limits and its own days, and a sowing that passes skips none.
+  claim every at, run in result.runs { is_sound(run, climate, crop.stages[at], lamp) }
+  claim if result.verdict() != :unsuitable { result.runs.size == crop.stages.size }
+
+  // No stage gets through a killing night, or is lit beyond its maximum day length.
+  claim every at, run in result.runs {
+    run.outcome is :ruled_out(_) or is_harmless(run, climate, crop.stages[at])
+  }
+
+  var runs = List<StageRun>(), next = start
+  for stage in crop.stages {
+    run = run_stage(climate, stage, lamp, next)
+    runs.push(run)
+    if run.outcome is :ruled_out(_) { break }
+    next = run.end
+  }
+
+  Sowing { start, runs }
+}

@@ -1,0 +1,44 @@
+import ./samples { mild_days, salad }
+
+// Sown on day 2, the salad sprouts on days 2 to 4, and leafs on days 5 to 9.
+fn sow_salad(take days: List<Day>) -> Sowing { sow(Climate.new(days), salad(), 250, 2) }
+
+test "stages follow one another, and spare warmth isn't carried over" {
+  sowing = sow_salad(mild_days(10))
+  expect sowing.runs.map(run => (run.start, run.end)) == [(2, 5), (5, 10)]
+  expect sowing.verdict() == :suitable
+}
+
+test "a frost is judged by the stage that it falls in" {
+  var days = mild_days(12)
+  night = each(0..12)
+  days[night] = Day { ..days[night], low: -1, high: 31 }
+  expect sow_salad(days).verdict() == if 5 <= night <= 9 { :unsuitable } else { :suitable }
+}
+
+test "one stage's spare light doesn't help the next" {
+  var days = mild_days(10)
+  for number in 0..10 {
+    days[number].light = if number < 5 { 60 } else { 8.2 }
+  }
+
+  sowing = sow_salad(days)
+  expect sowing.verdict() == :marginal
+  expect sowing.runs[1].outcome
+    == :needs_lamps(:too_little_light(8.2), Lighting { day_length: 14, total_hours: 10 })
+}
+
+test "lamps don't rescue a sowing from a frost, long days or deep darkness" {
+  dim = mild_days(10).map(day => Day { ..day, light: 8.2 })
+  var days = copy dim
+  days[9].low = 0
+  expect sow_salad(days).runs[1].outcome is :ruled_out(:killing_night(_))
+  expect sow_salad(dim.map(day => Day { ..day, day_length: 21 })).runs[1].outcome
+    is :ruled_out(:days_too_long(_))
+  expect sow_salad(dim.map(day => Day { ..day, light: 1 })).runs[1].outcome
+    == :ruled_out(:too_little_light(1))
+}
+
+test "a sowing that outlasts the records doesn't pass, even if they end between two stages" {
+  expect sow_salad(mild_days(each(5, 9))).runs[1].outcome == :ruled_out(:records_end)
+}
