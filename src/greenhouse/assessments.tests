@@ -1,0 +1,32 @@
+import ./climate { Day }
+import ./samples { leafing, mild_days }
+
+// The crop takes five days, so each sowing meets only its own week.
+fn assess_cress(take days: List<Day>) -> Assessment {
+  assess(Climate.new(days), Crop { name: "Cress", stages: [leafing()] }, 250)
+}
+
+test "there's a sowing on every seventh recorded day" {
+  expect assess_cress(mild_days(1)).weeks.map(sowing => sowing.start) == [0]
+  expect assess_cress(mild_days(14)).weeks.map(sowing => sowing.start) == [0, 7]
+  expect assess_cress(mild_days(15)).weeks.map(sowing => sowing.start) == [0, 7, 14]
+}
+
+test "a frost splits a window, and so does a need for lamps" {
+  var days = mild_days(42)
+  days[15].low = -3
+  for number in 28..42 { days[number].light = 9 }
+  assessment = assess_cress(days)
+  expect assessment.verdict() == :suitable
+  expect assessment.windows() == [
+    Window { start: 0, end: 2, verdict: :suitable },
+    Window { start: 3, end: 4, verdict: :suitable },
+    Window { start: 4, end: 6, verdict: :marginal },
+  ]
+}
+
+test "a crop is marginal if it always needs lamps, and unsuitable if they're never enough" {
+  expect assess_cress(mild_days(30).map(day => Day { ..day, light: 9 })).verdict() == :marginal
+  dark = assess_cress(mild_days(30).map(day => Day { ..day, light: 1 }))
+  expect dark.verdict() == :unsuitable and dark.windows().is_empty()
+}
