@@ -1,0 +1,130 @@
+// Compares the library with a plain model that grows each sowing a day at a time. The model shares
+// the library's types, but calls none of its code.
+import random { Rng }
+import ./assessments { assess }
+import ./climate { Climate, Day }
+import ./crops { Crop, Stage }
+import ./samples { mild_days }
+import ./sowings { Outcome }
+import ./units { Celsius, DegreeDays, Hours, Moles }
+
+// A stage's first day, the day after its last, and how it went.
+type Entry = (Int, Int, Text)
+
+// `records` are exactly a year, which repeats, or fewer.
+fn model_sowing(records: [Day], crop: Crop, lamp: Int, sown: Int) -> List<Entry> {
+  var entries = List<Entry>(), today = sown
+  for stage in crop.stages {
+    var days = List<Day>(), warmth = 0.0  // Whole and half degrees are exact in a float.
+    while warmth < F64(stage.degree_days) and days.size < stage.max_days {
+      if today == records.size and records.size < 365 { break }
+      day = records[today % 365]
+      mean = (F64(day.low) + F64(day.high)) / 2.0
+      if mean > F64(stage.base_temperature) { warmth += mean - F64(stage.base_temperature) }
+      days.push(day)
+      today += 1
+    }
+
+    outcome = model_outcome(stage, days, warmth >= F64(stage.degree_days), lamp)
+    entries.push((today - days.size, today, outcome))
+    if outcome != "met" and not outcome.starts_with("lamps") { break }
+  }
+
+  entries
+}
+
+fn model_outcome(stage: Stage, days: [Day], is_complete: Bool, lamp: Int) -> Text {
+  if days.any(day => day.low <= stage.killing_cold) { return "frost" }
+  if stage.killing_heat is some(limit) and days.any(day => day.high >= limit) { return "heat" }
+  if not is_complete and days.size == stage.max_days { return "cool" }
+  if days.any(day => day.day_length > stage.max_day_length) { return "long" }
+  if not is_complete { return "unrecorded" }
+
+  // Turn the timer up a quarter of an hour at a time, until it's enough.
+  for quarters in 0..=96 {
+    target = min(quarters * 25, stage.max_day_length.units)
+    var micromoles = 0, hundredths = 0, has_short_day = false
+    for day in days {
+      extra = max(0, target - day.day_length.units)
+      hundredths += extra
+      micromoles += day.light.units * 1_000_000 / 100 + lamp * extra * 3600 / 100
+      if day.day_length.units + extra < stage.min_day_length.units { has_short_day = true }
+    }
+
+    if not has_short_day and micromoles / days.size >= stage.min_light.units * 1_000_000 / 100 {
+      return if hundredths == 0 { "met" } else { "lamps {target} {hundredths}" }
+    }
+  }
+
+  "dark"
+}
+
+fn describe(outcome: Outcome) -> Text {
+  match outcome {
+    :met => "met"
+    :needs_lamps(_, lighting) => "lamps {lighting.day_length.units} {lighting.total_hours.units}"
+    :ruled_out(:killing_night(_)) => "frost"
+    :ruled_out(:killing_heat(_)) => "heat"
+    :ruled_out(:too_little_warmth(_)) => "cool"
+    :ruled_out(:days_too_long(_)) => "long"
+    :ruled_out(:records_end) => "unrecorded"
+    :ruled_out(:too_little_light(_)) => "dark"
+    :ruled_out(:days_too_short(_)) => "short"
+  }
+}
+
+// The values are coarse, so that many readings sit exactly on a limit.
+fn random_records(edit rng: Rng) -> List<Day> {
+  var records = mild_days(if rng.below(4) == 0 { 365 } else { 1 + rng.below(60) })
+  for edit day in records {
+    day.low = Celsius(rng.below(20) - 3)
+    day.high = day.low + Celsius(rng.below(20))
+    day.light = Moles.units(90 * rng.below(15))
+    day.day_length = Hours.units(10 * rng.below(161))
+  }
+
+  records
+}
+
+fn random_stage(edit rng: Rng) -> Stage {
+  Stage {
+    name: "growing",
+    base_temperature: Celsius(rng.below(10)),
+    degree_days: DegreeDays(1 + rng.below(40)),
+    max_days: 1 + rng.below(15),
+    killing_cold: Celsius(rng.below(5) - 5),
+    killing_heat: if rng.below(2) == 0 { Celsius(28 + rng.below(5)) } else { none },
+    min_light: Moles.units(90 * rng.below(15)),
+    min_day_length: Hours(rng.below(2) * rng.below(13)),
+    max_day_length: if rng.below(2) == 0 { 24 } else { Hours.units(10 * (130 + rng.below(40))) },
+  }
+}
+
+// Returns the kinds of outcome that came up.
+fn compare_with_model(seed: u32) -> Set<Text> {
+  var rng = random.new(seed), kinds = Set<Text>()
+  records = random_records(edit rng)
+  stage_count = 1 + rng.below(4)
+  crop = Crop { name: "Weed", stages: List.filled_by(stage_count, _ => random_stage(edit rng)) }
+  lamp = 25 * (1 + rng.below(10))
+  actual = assess(Climate.new(records), crop, lamp).weeks.map(sowing => {
+    sowing.runs.map(run => (Int(run.start), Int(run.end), describe(run.outcome)))
+  })
+
+  var expected = List<List<Entry>>()
+  for sown in 0..records.size by 7 { expected.push(model_sowing(records, crop, lamp, sown)) }
+  expect actual == expected
+  for entries in expected {
+    for (_, _, outcome) in entries { kinds.add(outcome.cut(' ').0) }
+  }
+
+  kinds
+}
+
+test "every sowing matches the model" (seed: u32) { _ = compare_with_model(seed) }
+
+test "the comparison reaches every outcome, and short days alone never rule a sowing out" {
+  var kinds = Set<Text>()
+  for seed in 0..100 { kinds.add_all(compare_with_model(u32(seed))) }
+  expect kinds.keys().sorted().join(" ") == "cool dark frost heat lamps long met unrecorded"
+}
