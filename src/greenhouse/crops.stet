@@ -1,4 +1,5 @@
 // What a crop needs at each stage of its growth.
+import json { Json }
 import ./units { DailyLight, DayLength, DegreeDays, Temperature }
 
 pub type Name = Text where not it.is_blank(), "can't be blank"
@@ -20,3 +21,5 @@ pub data Stage {
 pub type Stages = List<Stage> where it.size > 0, "must have at least one stage"
 
 pub data Crop { name: Name, stages: Stages }
+
+pub Crop is Json
