@@ -4,6 +4,7 @@ import ./crops { Crop, Stage }
 import ./growth
 import ./lamps { Lamp, Lighting, lamp_hours }
 import ./limits { Shortage, has_enough_daylight, meets_hard_limits, suffers }
+import ./units { Hours }
 
 // Marginal means that it only passes with lamps.
 pub type Verdict = suitable | marginal | unsuitable
@@ -22,6 +23,20 @@ pub fn Sowing.verdict(self) -> Verdict {
 
   if @runs.any(run => run.outcome is :ruled_out(_)) { return :unsuitable }
   if @runs.all(run => run.outcome is :met) { :suitable } else { :marginal }
+}
+
+// The number of the last growing day, or none if the sowing is ruled out.
+pub fn Sowing.harvest_day(self) -> Size? {
+  if @verdict() == :unsuitable { none } else { (try @runs.last()).end - 1 }
+}
+
+// The lamp hours of all the stages together.
+pub fn Sowing.lamp_hours(self) -> Hours {
+  @runs.filter_map(run => run.lighting()).sum(lighting => lighting.total_hours)
+}
+
+pub fn StageRun.lighting(self) -> Lighting? {
+  if @outcome is :needs_lamps(_, lighting) { lighting } else { none }
 }
 
 // What each outcome promises about a stage's days.
