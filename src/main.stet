@@ -2,7 +2,10 @@
 import cli
 import io
 import system
+import unicode
 import ./greenhouse/assessments { assess }
+import ./greenhouse/climate { Climate }
+import ./greenhouse/crops { Crop }
 import ./greenhouse/lamps { Lamp }
 import ./greenhouse/parsing
 import ./report
@@ -12,9 +15,13 @@ data Options {
   climate: cli.File,  // daily records, as CSV: date, low, high, light, day_length
   crops: cli.File,    // each crop's needs at every stage, as JSON
   lamp: Lamp = 200,   // your lamp's brightness at the leaves, in µmol/m²/s
+  crop: Text?,        // judge only the crop with this name
+  weeks: Bool,        // list every weekly sowing, with the figures behind its verdict
 }
 
-Options is cli.Cli { climate as "CLIMATE", crops as "CROPS" }
+Options is cli.Cli {
+  climate as "CLIMATE", crops as "CROPS", crop as "--crop NAME"
+}
 
 type BadInput { message: Text }
 
@@ -23,10 +30,27 @@ fn load<T: Owned, E: Shown>(file: cli.File, parse: fn(Str) -> T fails E) -> T {
   parse(text) catch e { fail BadInput { message: "{file.text()}: {e}" } }
 }
 
+fn chosen_crops(options: Options) -> List<Crop> {
+  var crops = load(options.crops, parsing.parse_crops)
+  if crops.is_empty() {
+    fail BadInput { message: "{options.crops.text()}: there are no crops" }
+  }
+
+  name = options.crop else return crops
+  crops.retain(crop => unicode.name_key(crop.name) == unicode.name_key(name))
+  if crops.is_empty() { fail BadInput { message: "no crop is named {name}" } }
+  crops
+}
+
+fn report_on(climate: Climate, crop: Crop, options: Options) -> Text {
+  assessment = assess(climate, crop, options.lamp)
+  if options.weeks { return report.weekly(climate, crop, assessment) }
+  report.summary(climate, crop, assessment)
+}
+
 fn run(options: Options) -> Text {
   climate = load(options.climate, parsing.parse_climate)
-  crops = load(options.crops, parsing.parse_crops)
-  sections = crops.map(crop => report.summary(climate, crop, assess(climate, crop, options.lamp)))
+  sections = chosen_crops(options).map(crop => report_on(climate, crop, options))
   (sections + ["Lamp hours are for a lamp of {options.lamp} µmol/m²/s.\n"]).join("\n")
 }
 

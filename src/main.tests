@@ -65,3 +65,31 @@ test "a bad file is named, with what's wrong with it" with scenarios {
       == refused(`bare.json: "[0].stages": must have at least one stage`)
   })
 }
+
+test "--weeks gives the figures for every sowing" with scenarios {
+  expected = """
+    Salad: suitable
+      2026-01-01  suitable    harvest 2026-01-08
+      2026-01-08  suitable    harvest 2026-01-15
+      2026-01-15  unsuitable  leafing: killing night (-1.5 °C on 2026-01-19)
+      2026-01-22  marginal    harvest 2026-01-29
+                              leafing: too little light (9.28 of 10 mol/m² a day); lengthen days to 13 h with 5 lamp hours
+      2026-01-29  marginal    harvest 2026-02-05
+                              leafing: too little light (8.56 of 10 mol/m² a day); lengthen days to 14 h with 10 lamp hours
+      2026-02-05  unsuitable  leafing: the records end (a full year of them would repeat)
+    """
+  with_tool(() => {
+    expect run_command("days.csv crops.json --weeks") == printed(expected)
+  })
+}
+
+test "--crop picks a crop by its name, in any case" with scenarios {
+  with_tool(() => {
+    write_file("two.json", json.encode([salad(), Crop { ..salad(), name: "Grænkál" }]))
+    output = run_command("days.csv two.json --crop GRÆNKÁL").stdout
+    expect output.starts_with("Grænkál: suitable") and not output.contains("Salad")
+    expect run_command("days.csv two.json --crop fig") == refused("no crop is named fig")
+    write_file("empty.json", "[]")
+    expect run_command("days.csv empty.json") == refused("empty.json: there are no crops")
+  })
+}

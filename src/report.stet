@@ -3,9 +3,9 @@ import printf
 import unicode
 import ./greenhouse/assessments { Assessment }
 import ./greenhouse/climate { Climate }
-import ./greenhouse/crops { Crop }
+import ./greenhouse/crops { Crop, Stage }
 import ./greenhouse/limits { Shortage }
-import ./greenhouse/sowings { Sowing, Verdict }
+import ./greenhouse/sowings { Outcome, Sowing, Verdict }
 
 // A crop's verdict, its sowing windows, and what rules out the other dates.
 pub fn summary(climate: Climate, crop: Crop, assessment: Assessment) -> Text {
@@ -37,6 +37,50 @@ fn cause(crop: Crop, sowing: Sowing) -> Text? {
   last = sowing.runs.size - 1
   :ruled_out(shortage) = sowing.runs[last].outcome else return none
   "{crop.stages[last].name}: {label(shortage)}"
+}
+
+// Every weekly sowing, with the figures behind each of its shortages.
+pub fn weekly(climate: Climate, crop: Crop, assessment: Assessment) -> Text {
+  var rows = List<List<Text>>()
+  for sowing in assessment.weeks {
+    var lines = List<Text>()
+    if sowing.harvest_day() is some(day) { lines.push("harvest {climate.day(day).date}") }
+    for at, run in sowing.runs {
+      if run.outcome is not :met { lines.push(describe(crop.stages[at], run.outcome)) }
+    }
+
+    rows.push(["{climate.day(sowing.start).date}", sowing.verdict().name, lines[0]])
+    for line in lines[1..] { rows.push(["", "", line]) }
+  }
+
+  heading(crop, assessment.verdict()) + indented_table(rows)
+}
+
+fn describe(stage: Stage, outcome: Outcome) -> Text {
+  match outcome {
+    :met => "{stage.name}: within its limits"
+    :needs_lamps(shortage, lighting) => explain(stage, shortage)
+      + "; lengthen days to {number(lighting.day_length)} h"
+      + " with {number(lighting.total_hours)} lamp hours"
+    :ruled_out(shortage) => explain(stage, shortage)
+      + if shortage is :too_little_light(_) { "; the lamp can't make it up" } else { "" }
+  }
+}
+
+fn explain(stage: Stage, shortage: Shortage) -> Text {
+  figures = match shortage {
+    :killing_night(day) => "{number(day.low)} °C on {day.date}"
+    :killing_heat(day) => "{number(day.high)} °C on {day.date}"
+    :too_little_warmth(gathered) => "{number(gathered)} of {number(stage.degree_days)} degree days in {stage.max_days.with_noun("day", "days")}"
+    :days_too_long(day) =>
+      "{number(day.day_length)} h on {day.date}, limit {number(stage.max_day_length)}"
+    :records_end => "a full year of them would repeat"
+    :too_little_light(mean) => "{number(mean)} of {number(stage.min_light)} mol/m² a day"
+    :days_too_short(day) =>
+      "{number(day.day_length)} h on {day.date}, needs {number(stage.min_day_length)}"
+  }
+
+  "{stage.name}: {label(shortage)} ({figures})"
 }
 
 fn label(shortage: Shortage) -> Text {
