@@ -2,12 +2,14 @@
 import cli
 import io
 import system
+import time { Date }
 import unicode
 import ./greenhouse/assessments { assess }
 import ./greenhouse/climate { Climate }
 import ./greenhouse/crops { Crop }
 import ./greenhouse/lamps { Lamp }
 import ./greenhouse/parsing
+import ./greenhouse/sowings { sow }
 import ./report
 
 // Judges crops against a greenhouse's light, warmth and day length.
@@ -17,7 +19,8 @@ data Options {
   lamp: Lamp = 200,   // your lamp's brightness at the leaves, in µmol/m²/s
   crop: Text?,        // judge only the crop with this name
   weeks: Bool,        // list every weekly sowing, with the figures behind its verdict
-}
+  sow: Date?,         // follow a sowing on this date day by day, with each day's lamp hours
+} where not weeks or sow is none, "give --weeks or --sow, but not both"
 
 Options is cli.Cli {
   climate as "CLIMATE", crops as "CROPS", crop as "--crop NAME"
@@ -43,6 +46,11 @@ fn chosen_crops(options: Options) -> List<Crop> {
 }
 
 fn report_on(climate: Climate, crop: Crop, options: Options) -> Text {
+  if options.sow is some(date) {
+    start = climate.find(date) else fail BadInput { message: "{date} isn't in the records" }
+    return report.daily(climate, crop, sow(climate, crop, options.lamp, start))
+  }
+
   assessment = assess(climate, crop, options.lamp)
   if options.weeks { return report.weekly(climate, crop, assessment) }
   report.summary(climate, crop, assessment)

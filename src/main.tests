@@ -93,3 +93,29 @@ test "--crop picks a crop by its name, in any case" with scenarios {
     expect run_command("days.csv empty.json") == refused("empty.json: there are no crops")
   })
 }
+
+test "--sow lists each growing day once, under its stage" with scenarios {
+  expected = """
+    Salad: marginal
+
+    sprouting: within its limits
+      date          low   high  degree days  light  day length  lamp hours
+      2026-01-27  10.00  20.00       10.000   9.28       12.00           -
+      2026-01-28  10.00  20.00       20.000   9.28       12.00           -
+      2026-01-29  10.00  20.00       30.000   9.28       12.00           -
+
+    leafing: too little light (8.84 of 10 mol/m² a day); lengthen days to 13.75 h with 8.75 lamp hours
+      date          low   high  degree days  light  day length  lamp hours
+      2026-01-30  10.00  20.00       10.000   9.28       12.00        1.75
+      2026-01-31  10.00  20.00       20.000   9.28       12.00        1.75
+      2026-02-01  10.00  20.00       30.000   8.56       12.00        1.75
+      2026-02-02  10.00  20.00       40.000   8.56       12.00        1.75
+      2026-02-03  10.00  20.00       50.000   8.56       12.00        1.75
+    """
+  with_tool(() => {
+    expect run_command("days.csv crops.json --sow 2026-01-27") == printed(expected)
+    expect run_command("days.csv crops.json --sow 2025-12-31")
+      == refused("2025-12-31 isn't in the records")
+    expect run_command("days.csv crops.json --sow 2026-01-27 --weeks").exit_code == 2
+  })
+}

@@ -4,8 +4,11 @@ import unicode
 import ./greenhouse/assessments { Assessment }
 import ./greenhouse/climate { Climate }
 import ./greenhouse/crops { Crop, Stage }
+import ./greenhouse/growth { daily_warmth }
+import ./greenhouse/lamps { lamp_hours }
 import ./greenhouse/limits { Shortage }
-import ./greenhouse/sowings { Outcome, Sowing, Verdict }
+import ./greenhouse/sowings { Outcome, Sowing, StageRun, Verdict }
+import ./greenhouse/units { DegreeDays }
 
 // A crop's verdict, its sowing windows, and what rules out the other dates.
 pub fn summary(climate: Climate, crop: Crop, assessment: Assessment) -> Text {
@@ -54,6 +57,39 @@ pub fn weekly(climate: Climate, crop: Crop, assessment: Assessment) -> Text {
   }
 
   heading(crop, assessment.verdict()) + indented_table(rows)
+}
+
+// One sowing, with a line for each growing day.
+pub fn daily(climate: Climate, crop: Crop, sowing: Sowing) -> Text {
+  var text = heading(crop, sowing.verdict())
+  for at, run in sowing.runs {
+    text += "\n{printf.replace_control_chars(describe(crop.stages[at], run.outcome))}\n"
+    text += stage_table(climate, crop.stages[at], run)
+  }
+
+  text
+}
+
+fn stage_table(climate: Climate, stage: Stage, run: StageRun) -> Text {
+  var rows: List<List<Text>> = [
+    ["date", "low", "high", "degree days", "light", "day length", "lamp hours"],
+  ]
+  var warmth: DegreeDays = 0
+  for day in climate.days(run.start, run.end) {
+    warmth += daily_warmth(stage, day)
+    lamp = run.lighting().map(lighting => "{lamp_hours(day, lighting.day_length)}") else "-"
+    rows.push([
+      "{day.date}",
+      "{day.low}",
+      "{day.high}",
+      "{warmth}",
+      "{day.light}",
+      "{day.day_length}",
+      lamp,
+    ])
+  }
+
+  indented_table(rows, [:left, :right, :right, :right, :right, :right, :right])
 }
 
 fn describe(stage: Stage, outcome: Outcome) -> Text {
@@ -113,6 +149,6 @@ fn span(values: [Text]) -> Text {
 
 fn number<D: Decimal>(value: D) -> Text { value.text().without_trailing_zeros() }
 
-fn indented_table(rows: [List<Text>]) -> Text {
-  unicode.format_table(rows, []).lines().map(line => "  {line}\n").join("")
+fn indented_table(rows: [List<Text>], alignments: [unicode.Align] = []) -> Text {
+  unicode.format_table(rows, alignments).lines().map(line => "  {line}\n").join("")
 }
