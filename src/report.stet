@@ -42,14 +42,20 @@ fn cause(crop: Crop, sowing: Sowing) -> Text? {
   "{crop.stages[last].name}: {label(shortage)}"
 }
 
-// Every weekly sowing, with the figures behind each of its shortages.
+// Every weekly sowing, with the figures behind its verdict.
 pub fn weekly(climate: Climate, crop: Crop, assessment: Assessment) -> Text {
   var rows = List<List<Text>>()
   for sowing in assessment.weeks {
     var lines = List<Text>()
     if sowing.harvest_day() is some(day) { lines.push("harvest {climate.day(day).date}") }
     for at, run in sowing.runs {
-      if run.outcome is not :met { lines.push(describe(crop.stages[at], run.outcome)) }
+      is_decisive = match run.outcome {
+        :met => false
+        :needs_lamps(_, _) => sowing.verdict() == :marginal
+        :ruled_out(_) => true
+      }
+
+      if is_decisive { lines.push(describe(crop.stages[at], run.outcome)) }
     }
 
     rows.push(["{climate.day(sowing.start).date}", sowing.verdict().name, lines[0]])

@@ -15,3 +15,16 @@ test "each shortage is given with its own figures" {
     expect describe(leafing(), :ruled_out(shortage)) == "leafing: {words}"
   }
 }
+
+test "the weekly list suggests no lamps for a sowing that a later stage rules out" {
+  climate = Climate.new(mild_days(7).map(day => Day { ..day, light: 9 }))
+  crop = Crop {
+    name: "Basil",
+    stages: [leafing(), Stage { ..leafing(), name: "flowering", killing_cold: 10 }],
+  }
+
+  expect weekly(climate, crop, assessments.assess(climate, crop, 200)).lines() == [
+    "Basil: unsuitable",
+    "  2026-01-01  unsuitable  flowering: killing night (10 °C on 2026-01-06)",
+  ]
+}
