@@ -59,7 +59,7 @@ fn report_on(climate: Climate, crop: Crop, options: Options) -> Text {
 fn run(options: Options) -> Text {
   climate = load(options.climate, parsing.parse_climate)
   sections = chosen_crops(options).map(crop => report_on(climate, crop, options))
-  (sections + ["Lamp hours are for a lamp of {options.lamp} µmol/m²/s.\n"]).join("\n")
+  (sections + [report.assumptions(climate, options.lamp)]).join("\n")
 }
 
 fn main() -> u8 {

@@ -12,6 +12,10 @@ fn climate_csv() -> Text {
     days[number].light = if number < 31 { 9.28 } else { 8.56 }
   }
 
+  to_csv(days)
+}
+
+fn to_csv(days: [climate.Day]) -> Text {
   rows = days.map(day => "{day.date},{day.low},{day.high},{day.light},{day.day_length}\n")
   "date,low,high,light,day_length\n" + rows.join("")
 }
@@ -117,5 +121,17 @@ test "--sow lists each growing day once, under its stage" with scenarios {
     expect run_command("days.csv crops.json --sow 2025-12-31")
       == refused("2025-12-31 isn't in the records")
     expect run_command("days.csv crops.json --sow 2026-01-27 --weeks").exit_code == 2
+  })
+}
+
+test "a December sowing meets January's frost, and the report says that the year repeats"
+    with scenarios {
+  var days = mild_days(365)
+  days[4].low = -2
+  with_tool(() => {
+    write_file("year.csv", to_csv(days))
+    output = run_command("year.csv crops.json --weeks").stdout
+    expect output.contains("2026-12-31  unsuitable  leafing: killing night (-2 °C on 2027-01-05)")
+    expect output.ends_with("Days after 2026-12-31 repeat the last recorded year.\n")
   })
 }

@@ -5,7 +5,7 @@ import ./greenhouse/assessments { Assessment }
 import ./greenhouse/climate { Climate }
 import ./greenhouse/crops { Crop, Stage }
 import ./greenhouse/growth { daily_warmth }
-import ./greenhouse/lamps { lamp_hours }
+import ./greenhouse/lamps { Lamp, lamp_hours }
 import ./greenhouse/limits { Shortage }
 import ./greenhouse/sowings { Outcome, Sowing, StageRun, Verdict }
 import ./greenhouse/units { DegreeDays }
@@ -96,6 +96,16 @@ fn stage_table(climate: Climate, stage: Stage, run: StageRun) -> Text {
   }
 
   indented_table(rows, [:left, :right, :right, :right, :right, :right, :right])
+}
+
+// What the answers rest on, beyond the gardener's own files.
+pub fn assumptions(climate: Climate, lamp: Lamp) -> Text {
+  var text = "Lamp hours are for a lamp of {lamp} µmol/m²/s.\n"
+  if climate.repeats() {
+    text += "Days after {climate.last_date()} repeat the last recorded year.\n"
+  }
+
+  text
 }
 
 fn describe(stage: Stage, outcome: Outcome) -> Text {
