@@ -62,9 +62,13 @@ fn judge(stage: Stage, days: [Day], lamp: Lamp) -> Outcome {
   :needs_lamps(shortage, lighting)
 }
 
+// The stage takes no more days than it's allowed or needs, only blames the records if they do end,
+// and has the outcome that its days call for.
 pub spec fn is_sound(run: StageRun, climate: Climate, stage: Stage, lamp: Lamp) -> Bool {
   run.start <= run.end <= climate.horizon()
     and run.end - run.start <= stage.max_days
+    and growth.warmth_between(climate, stage, run.start, run.end - 1) < stage.degree_days.units
+    and (run.outcome is not :ruled_out(:records_end) or run.end == climate.horizon())
     and is_justified(run.outcome, stage, climate.days(run.start, run.end), lamp)
 }
 
@@ -87,6 +91,7 @@ fn run_stage(climate: Climate, stage: Stage, lamp: Lamp, start: Size) -> StageRu
   claim result.outcome is :ruled_out(_) or is_harmless(result, climate, stage)
 
   end = growth.stage_end(climate, stage, start)
+  proof warmth_adds_up(climate, stage, start, climate.days(start, end))
   StageRun { start, end, outcome: judge(stage, climate.days(start, end), lamp) }
 }
 
@@ -117,4 +122,15 @@ pub fn sow(climate: Climate, crop: Crop, lamp: Lamp, start: Size) -> Sowing {
   }
 
   Sowing { start, runs }
+}
+
+// A stage is advanced by the same warmth that it's then judged on.
+proof fn warmth_adds_up(climate: Climate, stage: Stage, start: Size, days: [Day]) {
+  require start + days.size <= climate.horizon()
+  require every at, day in days { day == climate.day(start + at) }
+
+  claim growth.warmth_between(climate, stage, start, start + days.size)
+    == limits.warmth_of(stage, days)
+
+  if days.size > 0 { warmth_adds_up(climate, stage, start, days[..days.size - 1]) }
 }
