@@ -1,0 +1,28 @@
+#!/bin/sh
+# Runs the built program, $PROGRAM, on a century of records, and on a stage that never ends.
+set -eu
+
+examples=$(dirname "$0")/../examples
+
+# The sample year a hundred times over, with February 28 doubled in leap years.
+awk 'NR == 1 { print; next }
+  { days[NR] = substr($0, 5) }
+  END {
+    for (year = 1927; year <= 2026; year++) for (at = 2; at <= NR; at++) {
+      print year days[at]
+      if (year % 4 == 0 && days[at] ~ /^-02-28/) print year "-02-29" substr(days[at], 7)
+    }
+  }' "$examples/reykjavik.csv" > century.csv
+cp "$examples/crops.json" .
+
+# 36,525 days have 5,218 weekly sowings, for each of the three crops.
+"$PROGRAM" century.csv crops.json --weeks > out
+test "$(grep -c '^  [0-9]' out)" = 15654
+
+cat > never.json <<'END'
+[{"name": "Cacao", "stages": [{"name": "germination", "base_temperature": 50, "degree_days": 1,
+  "max_days": 9223372036854775807, "killing_cold": -50}]}]
+END
+cp "$examples/reykjavik.csv" .
+"$PROGRAM" reykjavik.csv never.json > out
+grep -qF 'not  2026-01-01 to 2026-12-31  germination: the records end' out
