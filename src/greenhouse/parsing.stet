@@ -19,12 +19,19 @@ data Row { date: Date, low: F64, high: F64, light: F64, day_length: F64 }
 Row is csv.Csv
 
 pub fn parse_climate(text: Str) -> Climate {
-  var reader = csv.named_reader(text, ','), days = List<Day>()
+  // A Nordic spreadsheet writes 4,5 for four and a half, and puts semicolons between its cells.
+  separator = csv.guess_separator(text)
+  options = csv.RecordOptions {
+    trim_cells: true,
+    decimal_mark: if separator != ',' and text.has(',') { :comma } else { :point },
+  }
+
+  var reader = csv.named_reader(text, separator), days = List<Day>()
   reader.rename_columns(name => name.trim().lower_ascii())
   while reader.next() {
     // A spreadsheet saves a blank row as a line of commas.
     if reader.row.all(cell => cell.is_blank()) { continue }
-    days.push(reader.decode<Row>(csv.RecordOptions { trim_cells: true }).to_day(reader.line))
+    days.push(reader.decode<Row>(options).to_day(reader.line))
   }
 
   Climate.new(days)

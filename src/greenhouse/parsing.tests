@@ -13,6 +13,13 @@ test "a climate's columns are found by name, and its readings are rounded" {
   expect parse_climate(text).records == mild_days(1)
 }
 
+test "semicolons can go with either decimal mark, but not with both" {
+  nordic = "date;low;high;light;day_length\n2026-01-01;-1,500;20,5;12;12\n"
+  expect parse_climate(nordic).records[0].low == -1.5
+  expect parse_climate(nordic.replace(",", ".")).records[0].low == -1.5
+  expect parse_climate(nordic.replace("-1,", "-1.")) fails csv.RecordError { .. }
+}
+
 test "a reading that's missing or impossible is refused" {
   expect climate_error("2026-01-01,-999,20,12,12") == "line 2: low must be -100 to 100 °C"
   expect climate_error("2026-01-01,10,1e300,12,12") == "line 2: high must be -100 to 100 °C"
