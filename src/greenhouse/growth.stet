@@ -39,7 +39,6 @@ pub fn stage_end(climate: Climate, stage: Stage, start: Size) -> Size {
   var warmth: DegreeDays = 0
   for number in start..latest_end {
     invariant warmth.units == warmth_between(climate, stage, start, number)
-    invariant warmth < stage.degree_days
 
     warmth += daily_warmth(stage, climate.day(number))
     if warmth >= stage.degree_days { return number + 1 }

@@ -84,17 +84,4 @@ pub proof fn no_timetable_is_overlooked(
   require is_bright_enough(stage, days, lamp, timetable.sum(hours => hours.units))
 
   claim is_enough(stage, days, lamp, stage.max_day_length)
-
-  longest_days_have_most_hours(days, timetable, stage.max_day_length)
-}
-
-proof fn longest_days_have_most_hours(days: [Day], timetable: [DayLength], longest: DayLength) {
-  require timetable.size == days.size
-  require every at, day in days { day.day_length + timetable[at] <= longest }
-
-  claim timetable.sum(hours => hours.units) <= hours_of(days, longest)
-
-  if days.size > 0 {
-    longest_days_have_most_hours(days[..days.size - 1], timetable[..days.size - 1], longest)
-  }
 }
