@@ -30,6 +30,14 @@ ClimateError is Shown {
 pub type Climate { pub readonly records: List<Day>, year_length: Int? }
   where records.size > 0
     and (if year_length is some(length) { 1 <= length <= records.size } else { true })
+  claim is_daily(@records)
+
+// Each record is for the day after the one before it.
+pub spec fn is_daily(records: [Day]) -> Bool {
+  every at, day in records {
+    time.epoch_day(day.date) == time.epoch_day(records[0].date) + at
+  }
+}
 
 // Takes the records in any order. A gap is refused, since a killing night could hide in it.
 pub fn Climate.new(take records: List<Day>) -> Climate fails ClimateError {
@@ -40,6 +48,8 @@ pub fn Climate.new(take records: List<Day>) -> Climate fails ClimateError {
   records.sort_by(day => day.date.day_number())
   if records.first_where(day => day.low > day.high) is some(day) { fail :low_above_high(day.date) }
   for at in 1..records.size {
+    invariant is_daily(records[..at])
+
     (before, after) = (records[at - 1].date, records[at].date)
     if before == after { fail :repeated(after) }
     if time.days_between(before, after) > 1 { fail :gap(before, after) }
@@ -74,10 +84,14 @@ pub fn Climate.day(self, number: Size) -> Day {
   claim never panics
   claim if number < @records.size { result == @records[number] }
 
+  // Consecutive numbers are consecutive dates, both in the records and after them.
+  claim time.epoch_day(result.date) == time.epoch_day(@records[0].date) + number
+
   if number < @records.size { return @records[number] }
   length = @year_length else panic("only records that repeat have days after them")
   beyond = number - @records.size
   date = Date.from_day_number(@last_date().day_number() + 1 + beyond)
+  proof time.date_round_trip_from_day(@last_date().day_number() + 1 + beyond)
   Day { ..@records[@records.size - length + beyond % length], date }
 }
 
@@ -92,4 +106,15 @@ pub fn Climate.days(self, start: Size, end: Size) -> List<Day> {
 }
 
 // Returns the number of a recorded day, or none if the date is outside the records.
-pub fn Climate.find(self, date: Date) -> Size? { @records.find_where(day => day.date == date) }
+pub fn Climate.find(self, date: Date) -> Size? {
+  claim (result is not none) == (@records[0].date <= date <= @last_date())
+  claim if result is some(number) { number < @records.size and @day(number).date == date }
+
+  spec offset = time.epoch_day(date) - time.epoch_day(@records[0].date)
+  prove if 0 <= offset < @records.size { @records[offset].date == date } by {
+    time.epoch_day_round_trip(date)
+    time.epoch_day_round_trip(@records[offset].date)
+  }
+
+  @records.find_where(day => day.date == date)
+}

@@ -5,6 +5,7 @@ test "records are put in order" {
   expect climate.records == mild_days(5)
   expect climate.find(date("2026-01-03")) == 2
   expect climate.find(date("2026-01-06")) is none
+  expect climate.find(date("2025-12-31")) is none
 }
 
 test "records with a gap, a repeat or swapped temperatures are refused" {
@@ -35,6 +36,12 @@ test "every night of the last year comes round again, under a new date" {
   later = climate.days(count, count + 2 * year_length)
   expect later.map(day => day.low) == last_year + last_year
   expect later[0].date == date(from).plus_days(count)
+}
+
+test "each day is the one after the last, through the records' end and two leap days" {
+  climate = Climate.new(mild_days(each(365, 366, 800), from: "2026-01-01"))
+  dates = date("2026-01-01").through(date("2032-12-31"))
+  expect climate.days(0, dates.size).map(day => day.date) == dates
 }
 
 test "the year repeats until the calendar ends" {
