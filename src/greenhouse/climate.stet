@@ -1,4 +1,6 @@
 // A greenhouse's daily records, and the days that are expected to follow them.
+part proofs/calendar
+
 import time { Date }
 import ./units { DailyLight, DayLength, Temperature }
 
@@ -31,12 +33,29 @@ pub type Climate { pub readonly records: List<Day>, year_length: Int? }
   where records.size > 0
     and (if year_length is some(length) { 1 <= length <= records.size } else { true })
   claim is_daily(@records)
+  claim repeats_last_year(@records, @year_length)
 
 // Each record is for the day after the one before it.
 pub spec fn is_daily(records: [Day]) -> Bool {
   every at, day in records {
     time.epoch_day(day.date) == time.epoch_day(records[0].date) + at
   }
+}
+
+// The days in the year that ends on `last`, which has the latest February to have ended by then.
+pub spec fn days_in_year_ending(last: Date) -> Int {
+  is_february_over =
+    last.month > 2 or (last.month == 2 and last.day == time.days_in_month(last.year, 2))
+  february = time.days_in_month(if is_february_over { last.year } else { last.year - 1 }, 2)
+  if february == 29 { 366 } else { 365 }
+}
+
+pub spec fn is_leap_day(date: Date) -> Bool { date.month == 2 and date.day == 29 }
+
+spec fn repeats_last_year(records: [Day], year_length: Int?) -> Bool {
+  last = records.last() else return false
+  year = days_in_year_ending(last.date)
+  if year_length is some(length) { length == year <= records.size } else { records.size < year }
 }
 
 // Takes the records in any order. A gap is refused, since a killing night could hide in it.
@@ -61,6 +80,11 @@ pub fn Climate.new(take records: List<Day>) -> Climate fails ClimateError {
 
 // Returns none if the records cover less than a year.
 fn last_year_length(records: [Day]) -> Int? {
+  proved require records.size > 0 and is_daily(records)
+
+  claim repeats_last_year(records, result)
+
+  proof leap_day_is_found(records)
   has_leap_day = records.last_items(365).any(day => day.date.month == 2 and day.date.day == 29)
   length = if has_leap_day { 366 } else { 365 }
   if records.size >= length { length } else { none }
@@ -68,11 +92,20 @@ fn last_year_length(records: [Day]) -> Int? {
 
 pub fn Climate.last_date(self) -> Date { @records[@records.size - 1].date }
 
-pub fn Climate.repeats(self) -> Bool { @year_length is not none }
+pub fn Climate.repeats(self) -> Bool {
+  claim result == (@records.size >= days_in_year_ending(@last_date()))
+
+  @year_length is not none
+}
 
 // The number of days that `day` can answer for.
 pub fn Climate.horizon(self) -> Size {
   claim result >= @records.size
+  claim if @repeats() {
+    time.epoch_day(@records[0].date) + result - 1 == calendar_end
+  } else {
+    result == @records.size
+  }
 
   if not @repeats() { return @records.size }
   @records.size + calendar_end - @last_date().day_number()
@@ -83,6 +116,13 @@ pub fn Climate.day(self, number: Size) -> Day {
 
   claim never panics
   claim if number < @records.size { result == @records[number] }
+
+  // After the records, each day has the readings of one in their last year, taken in order.
+  claim if number >= @records.size {
+    year = days_in_year_ending(@last_date())
+    source = @records[@records.size - year + (number - @records.size) % year]
+    result == Day { ..source, date: result.date }
+  }
 
   // Consecutive numbers are consecutive dates, both in the records and after them.
   claim time.epoch_day(result.date) == time.epoch_day(@records[0].date) + number
@@ -117,4 +157,22 @@ pub fn Climate.find(self, date: Date) -> Size? {
   }
 
   @records.find_where(day => day.date == date)
+}
+
+// No season is skipped or lived twice where the records end: the repeated year takes up from the
+// same date a year before. For a February 29 that's March 1.
+pub proof fn the_year_repeats_in_season(climate: Climate) {
+  require climate.horizon() > climate.records.size
+
+  spec next = climate.day(climate.records.size)
+
+  claim any source in climate.records {
+    next == Day { ..source, date: next.date }
+      and source.date.year == next.date.year - 1
+      and source.date.month == (if is_leap_day(next.date) { 3 } else { next.date.month })
+      and source.date.day == (if is_leap_day(next.date) { 1 } else { next.date.day })
+  }
+
+  source = climate.records[climate.records.size - days_in_year_ending(climate.last_date())]
+  a_year_apart(source.date, climate.last_date(), next.date)
 }

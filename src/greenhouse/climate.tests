@@ -38,6 +38,25 @@ test "every night of the last year comes round again, under a new date" {
   expect later[0].date == date(from).plus_days(count)
 }
 
+test "wherever the records end, the next day is the same date of the year before" {
+  // 2024 is a leap year, and 2100 isn't. A day's low spells its date, as 2.28 does February 28.
+  var days = mild_days(1200, from: each("2022-01-01", "2098-01-01"))
+  for edit day in days {
+    day.low = units.Celsius.units(100 * day.date.month + day.date.day)
+  }
+
+  for count in 366..days.size {
+    next = Climate.new(days[..count]).day(count)
+    expect next.low == if days[count].low == 2.29 { 3.01 } else { days[count].low }
+  }
+}
+
+test "a year that starts the day after February 29 has 365 days, and one that holds it has 366" {
+  (from, year_length) = each(("2024-03-01", 365), ("2024-02-29", 366), ("2023-03-02", 366))
+  expect not Climate.new(mild_days(year_length - 1, from)).repeats()
+  expect Climate.new(mild_days(year_length, from)).repeats()
+}
+
 test "each day is the one after the last, through the records' end and two leap days" {
   climate = Climate.new(mild_days(each(365, 366, 800), from: "2026-01-01"))
   dates = date("2026-01-01").through(date("2032-12-31"))
