@@ -63,8 +63,25 @@ pub fn Climate.new(take records: List<Day>) -> Climate fails ClimateError {
   // No record is lost, changed or made up.
   claim if succeeds { is_permutation(result.records, old records) }
 
-  if records.is_empty() { fail :no_days }
+  // Good records are never refused, and bad ones always are.
+  claim succeeds == are_usable((old records).sorted_by(day => day.date.day_number()))
+
   records.sort_by(day => day.date.day_number())
+  check_records(records)
+  year_length = last_year_length(records)
+  Climate { records, year_length }
+}
+
+pub spec fn are_usable(records: [Day]) -> Bool {
+  records.size > 0 and is_daily(records) and (every day in records { day.low <= day.high })
+}
+
+fn check_records(records: [Day]) fails ClimateError {
+  proved require every at in 1..records.size { records[at - 1].date <= records[at].date }
+
+  claim succeeds == are_usable(records)
+
+  if records.is_empty() { fail :no_days }
   if records.first_where(day => day.low > day.high) is some(day) { fail :low_above_high(day.date) }
   for at in 1..records.size {
     invariant is_daily(records[..at])
@@ -73,9 +90,6 @@ pub fn Climate.new(take records: List<Day>) -> Climate fails ClimateError {
     if before == after { fail :repeated(after) }
     if time.days_between(before, after) > 1 { fail :gap(before, after) }
   }
-
-  year_length = last_year_length(records)
-  Climate { records, year_length }
 }
 
 // Returns none if the records cover less than a year.

@@ -1,5 +1,10 @@
 import ./samples { date, mild_days }
 
+fn refusal(take days: List<Day>) -> Text {
+  _ = Climate.new(days) catch e { return "{e}" }
+  "accepted"
+}
+
 test "records are put in order" {
   climate = Climate.new(mild_days(5).reversed())
   expect climate.records == mild_days(5)
@@ -15,6 +20,24 @@ test "records with a gap, a repeat or swapped temperatures are refused" {
   expect Climate.new([days[0], days[1], days[0]]) fails :repeated(_)
   days[1].low = 20.01
   expect Climate.new(days) fails :low_above_high(_)
+}
+
+test "a missing or repeated day is found wherever it is, and named" {
+  var days = mild_days(5)
+  at = each(1..4)
+  expect refusal(days + [days[at - 1]]) == "2026-01-0{at} is there twice"
+  expect refusal(days + [days[4]]) == "2026-01-05 is there twice"
+  days.remove(at)
+  expect refusal(days) == "days are missing between 2026-01-0{at} and 2026-01-0{at + 2}"
+}
+
+test "a low may equal the high, but not pass it" {
+  var days = mild_days(5)
+  at = each(0..5)
+  days[at].low = 20
+  expect refusal(days) == "accepted"
+  days[at].low = 20.01
+  expect refusal(days) == "the low is above the high on 2026-01-0{at + 1}"
 }
 
 test "less than a year doesn't repeat" {
