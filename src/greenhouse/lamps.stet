@@ -40,6 +40,14 @@ pub spec fn is_enough(stage: Stage, days: [Day], lamp: Lamp, target: DayLength) 
     })
 }
 
+// The target is a whole quarter of an hour or the stage's maximum, and no shorter quarter would do.
+pub spec fn is_shortest(stage: Stage, days: [Day], lamp: Lamp, target: DayLength) -> Bool {
+  (target.units % 25 == 0 or target == stage.max_day_length)
+    and (every shorter: DayLength {
+      if shorter < target and shorter.units % 25 == 0 { not is_enough(stage, days, lamp, shorter) }
+    })
+}
+
 // Returns the shortest lighting that is enough, or none if the stage's longest day isn't.
 pub fn suggest(stage: Stage, days: [Day], lamp: Lamp) -> Lighting? {
   claim (result is not none) == is_enough(stage, days, lamp, stage.max_day_length)
@@ -47,10 +55,17 @@ pub fn suggest(stage: Stage, days: [Day], lamp: Lamp) -> Lighting? {
     lighting.day_length <= stage.max_day_length
       and is_enough(stage, days, lamp, lighting.day_length)
       and lighting.total_hours.units == hours_of(days, lighting.day_length)
+      and is_shortest(stage, days, lamp, lighting.day_length)
   }
 
   longest = try try_lighting(stage, days, lamp, stage.max_day_length)
   for step in 0..timer_steps_per_day {
+    invariant every shorter: DayLength {
+      if shorter.units < 25 * step and shorter.units % 25 == 0 {
+        not is_enough(stage, days, lamp, shorter)
+      }
+    }
+
     target = timer_step * step
     if target >= stage.max_day_length { break }
     if try_lighting(stage, days, lamp, target) is some(lighting) { return lighting }

@@ -26,6 +26,13 @@ test "lighting may reach the longest day, but never pass it" {
     == 16.1
 }
 
+test "every quarter of an hour can be suggested, up to the last one of the day" {
+  target = Hours.units(25 * each(1..=96))
+  stage = Stage { ..leafing(), min_light: 0, min_day_length: target, max_day_length: 24 }
+  expect suggest(stage, days_of(0, 0), lamp)
+    == Lighting { day_length: target, total_hours: target * 5 }
+}
+
 test "a polar night can be lit around the clock, and a midnight sun not at all" {
   stage = Stage { ..leafing(), min_light: 21.6, max_day_length: 24 }
   expect suggest(stage, days_of(0, 0), lamp) == Lighting { day_length: 24, total_hours: 120 }

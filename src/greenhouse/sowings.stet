@@ -32,6 +32,12 @@ pub fn Sowing.harvest_day(self) -> Size? {
 
 // The lamp hours of all the stages together.
 pub fn Sowing.lamp_hours(self) -> Hours {
+  claim result.units == @runs.sum(run => if run.outcome is :needs_lamps(_, lighting) {
+    lighting.total_hours.units
+  } else {
+    0
+  })
+
   @runs.filter_map(run => run.lighting()).sum(lighting => lighting.total_hours)
 }
 
@@ -47,6 +53,8 @@ pub spec fn is_justified(outcome: Outcome, stage: Stage, days: [Day], lamp: Lamp
       and suffers(stage, days, shortage)
       and lamps.is_enough(stage, days, lamp, lighting.day_length)
       and lighting.day_length <= stage.max_day_length
+      and lighting.total_hours.units == lamps.hours_of(days, lighting.day_length)
+      and lamps.is_shortest(stage, days, lamp, lighting.day_length)
     :ruled_out(shortage) => suffers(stage, days, shortage)
       and not (meets_hard_limits(stage, days)
         and lamps.is_enough(stage, days, lamp, stage.max_day_length))
@@ -95,6 +103,13 @@ fn run_stage(climate: Climate, stage: Stage, lamp: Lamp, start: Size) -> StageRu
   StageRun { start, end, outcome: judge(stage, climate.days(start, end), lamp) }
 }
 
+// The hours that the lamp runs on each of a stage's days, added up.
+pub spec fn timer_hours(run: StageRun, climate: Climate) -> Int {
+  :needs_lamps(_, lighting) = run.outcome else return 0
+  if not (run.start <= run.end <= climate.horizon()) { return 0 }
+  lamps.hours_of(climate.days(run.start, run.end), lighting.day_length)
+}
+
 // Sows the crop on the recorded day with this number.
 pub fn sow(climate: Climate, crop: Crop, lamp: Lamp, start: Size) -> Sowing {
   require start < climate.records.size
@@ -112,6 +127,9 @@ pub fn sow(climate: Climate, crop: Crop, lamp: Lamp, start: Size) -> Sowing {
   claim every at, run in result.runs {
     run.outcome is :ruled_out(_) or is_harmless(run, climate, crop.stages[at])
   }
+
+  // Its lamp hours are those of every day of every stage.
+  claim result.lamp_hours().units == result.runs.sum(run => timer_hours(run, climate))
 
   var runs = List<StageRun>(), next = start
   for stage in crop.stages {

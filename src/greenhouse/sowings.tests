@@ -1,4 +1,4 @@
-import ./samples { mild_days, salad }
+import ./samples { leafing, mild_days, salad }
 
 // Sown on day 2, the salad sprouts on days 2 to 4, and leafs on days 5 to 9.
 fn sow_salad(take days: List<Day>) -> Sowing { sow(Climate.new(days), salad(), 250, 2) }
@@ -26,6 +26,18 @@ test "one stage's spare light doesn't help the next" {
   expect sowing.verdict() == :marginal
   expect sowing.runs[1].outcome
     == :needs_lamps(:too_little_light(8.2), Lighting { day_length: 14, total_hours: 10 })
+}
+
+test "a sowing's lamp hours are those of all its stages, lit or not" {
+  // Each stage takes five days, and the lamp gives 0.9 mol an hour.
+  var days = mild_days(20)
+  stage_light: List<units.DailyLight> = [8.2, 12, 9.1, 6.4]
+  for number in 0..20 { days[number].light = stage_light[number / 5] }
+  crop = Crop { name: "Kale", stages: List.filled(4, leafing()) }
+  sowing = sow(Climate.new(days), crop, 250, 0)
+  expect sowing.runs.map(run => run.lighting()?.total_hours) == [10, none, 5, 20]
+  expect sowing.lamp_hours() == 35
+  expect sow_salad(mild_days(10)).lamp_hours() == 0
 }
 
 test "lamps don't rescue a sowing from a frost, long days or deep darkness" {
