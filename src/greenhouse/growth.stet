@@ -7,6 +7,10 @@ pub fn daily_warmth(stage: Stage, day: Day) -> DegreeDays {
   // A cold day never undoes growth.
   claim result >= 0
 
+  // It's how far the mean of the low and the high is above the base, here in thousandths.
+  spec mean = (10 * day.low.units + 10 * day.high.units) / 2
+  claim result.units == max(mean - 10 * stage.base_temperature.units, 0)
+
   // Half of a number of hundredths is five times as many thousandths.
   twice_the_excess = day.low.units + day.high.units - 2 * stage.base_temperature.units
   DegreeDays.units(5 * max(twice_the_excess, 0))

@@ -40,8 +40,29 @@ pub spec fn suffers(stage: Stage, days: [Day], shortage: Shortage) -> Bool {
       and days.size >= stage.max_days
     :days_too_long(day) => days.has(day) and day.day_length > stage.max_day_length
     :records_end => warmth_of(stage, days) < stage.degree_days.units and days.size < stage.max_days
-    :too_little_light(_) => light_of(days) < stage.min_light.units * days.size
+    :too_little_light(mean) => light_of(days) < stage.min_light.units * days.size
+      and mean.units * days.size <= light_of(days) < (mean.units + 1) * days.size
     :days_too_short(day) => days.has(day) and day.day_length < stage.min_day_length
+  }
+}
+
+// Where a shortage comes in the order that they're named in.
+pub spec fn rank(shortage: Shortage) -> Int {
+  match shortage {
+    :killing_night(_) => 1
+    :killing_heat(_) => 2
+    :too_little_warmth(_) => 3
+    :days_too_long(_) => 4
+    :records_end => 5
+    :too_little_light(_) => 6
+    :days_too_short(_) => 7
+  }
+}
+
+// Whether the days have no shortage that should be named before this one.
+pub spec fn is_foremost(stage: Stage, days: [Day], shortage: Shortage) -> Bool {
+  every other: Shortage {
+    if suffers(stage, days, other) { rank(shortage) <= rank(other) }
   }
 }
 
@@ -54,7 +75,9 @@ pub spec fn light_of(days: [Day]) -> Int { days.sum(day => day.light.units) }
 // `days` are all of the stage's days, as `growth.stage_end` finds them.
 pub fn hard_shortage(stage: Stage, days: [Day]) -> Shortage? {
   claim (result is none) == meets_hard_limits(stage, days)
-  claim if result is some(shortage) { suffers(stage, days, shortage) }
+  claim if result is some(shortage) {
+    suffers(stage, days, shortage) and is_foremost(stage, days, shortage)
+  }
 
   if days.first_where(day => day.low <= stage.killing_cold) is some(day) {
     return :killing_night(day)
@@ -77,6 +100,9 @@ pub fn hard_shortage(stage: Stage, days: [Day]) -> Shortage? {
 pub fn daylight_shortage(stage: Stage, days: [Day]) -> Shortage? {
   claim (result is none) == has_enough_daylight(stage, days)
   claim if result is some(shortage) { suffers(stage, days, shortage) }
+  claim if result is some(shortage) and meets_hard_limits(stage, days) {
+    is_foremost(stage, days, shortage)
+  }
 
   light = Moles.units(days.sum(day => day.light.units))
 

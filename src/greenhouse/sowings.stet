@@ -3,7 +3,7 @@ import ./climate { Climate, Day }
 import ./crops { Crop, Stage }
 import ./growth
 import ./lamps { Lamp, Lighting, lamp_hours }
-import ./limits { Shortage, has_enough_daylight, meets_hard_limits, suffers }
+import ./limits { Shortage, has_enough_daylight, is_foremost, meets_hard_limits, suffers }
 import ./units { Hours }
 
 // Marginal means that it only passes with lamps.
@@ -51,13 +51,30 @@ pub spec fn is_justified(outcome: Outcome, stage: Stage, days: [Day], lamp: Lamp
     :met => meets_hard_limits(stage, days) and has_enough_daylight(stage, days)
     :needs_lamps(shortage, lighting) => meets_hard_limits(stage, days)
       and suffers(stage, days, shortage)
+      and is_foremost(stage, days, shortage)
       and lamps.is_enough(stage, days, lamp, lighting.day_length)
       and lighting.day_length <= stage.max_day_length
       and lighting.total_hours.units == lamps.hours_of(days, lighting.day_length)
       and lamps.is_shortest(stage, days, lamp, lighting.day_length)
     :ruled_out(shortage) => suffers(stage, days, shortage)
+      and is_foremost(stage, days, shortage)
+      and is_beyond_the_lamp(shortage, stage, days, lamp)
       and not (meets_hard_limits(stage, days)
         and lamps.is_enough(stage, days, lamp, stage.max_day_length))
+  }
+}
+
+// Whether the lamp can't mend this shortage, whatever else is wrong with the days.
+pub spec fn is_beyond_the_lamp(shortage: Shortage, stage: Stage, days: [Day], lamp: Lamp) -> Bool {
+  match shortage {
+    :days_too_short(_) => false
+    :too_little_light(_) =>
+      not lamps.is_bright_enough(stage, days, lamp, lamps.hours_of(days, stage.max_day_length))
+    :killing_night(_)
+      | :killing_heat(_)
+      | :too_little_warmth(_)
+      | :days_too_long(_)
+      | :records_end => true
   }
 }
 
