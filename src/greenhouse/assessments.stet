@@ -46,6 +46,12 @@ pub fn Assessment.windows(self) -> List<Window> {
     sowing.verdict() == :unsuitable or any window in result { window.start <= week < window.end }
   }
 
+  // They're in order, and two that touch have different verdicts.
+  claim every at in 1..result.size {
+    (before, after) = (result[at - 1], result[at])
+    before.end < after.start or (before.end == after.start and before.verdict != after.verdict)
+  }
+
   var windows = List<Window>()
   for week, sowing in @weeks {
     verdict = sowing.verdict()

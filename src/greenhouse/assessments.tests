@@ -25,6 +25,31 @@ test "a frost splits a window, and so does a need for lamps" {
   ]
 }
 
+test "any five weeks fall into the fewest windows that hold just those that pass" {
+  verdicts = List.filled_by(5, _ => each(Verdict.all))
+  var days = mild_days(35)
+  for number, edit day in days {
+    day.light = match verdicts[number / 7] {
+      :suitable => 12
+      :marginal => 9
+      :unsuitable => 1
+    }
+  }
+
+  var expected = List<Window>(), start = 0
+  for alike in verdicts.chunks_by(verdict => verdict) {
+    if alike[0] != :unsuitable {
+      expected.push(Window { start, end: start + alike.size, verdict: alike[0] })
+    }
+
+    start += alike.size
+  }
+
+  assessment = assess_cress(days)
+  expect assessment.windows() == expected
+  expect assessment.verdict() == verdicts.min_by(verdict => Int(verdict))
+}
+
 test "a crop is marginal if it always needs lamps, and unsuitable if they're never enough" {
   expect assess_cress(mild_days(30).map(day => Day { ..day, light: 9 })).verdict() == :marginal
   dark = assess_cress(mild_days(30).map(day => Day { ..day, light: 1 }))

@@ -27,6 +27,9 @@ pub fn Sowing.verdict(self) -> Verdict {
 
 // The number of the last growing day, or none if the sowing is ruled out.
 pub fn Sowing.harvest_day(self) -> Size? {
+  claim (result is none) == (@verdict() == :unsuitable or @runs.is_empty())
+  claim if result is some(day) { day + 1 == @runs[@runs.size - 1].end }
+
   if @verdict() == :unsuitable { none } else { (try @runs.last()).end - 1 }
 }
 
@@ -140,6 +143,9 @@ pub fn sow(climate: Climate, crop: Crop, lamp: Lamp, start: Size) -> Sowing {
   claim every at, run in result.runs { is_sound(run, climate, crop.stages[at], lamp) }
   claim if result.verdict() != :unsuitable { result.runs.size == crop.stages.size }
 
+  // Nothing grows on after a stage that's ruled out.
+  claim every at in 1..result.runs.size { result.runs[at - 1].outcome is not :ruled_out(_) }
+
   // No stage gets through a killing night, or is lit beyond its maximum day length.
   claim every at, run in result.runs {
     run.outcome is :ruled_out(_) or is_harmless(run, climate, crop.stages[at])
@@ -168,4 +174,34 @@ proof fn warmth_adds_up(climate: Climate, stage: Stage, start: Size, days: [Day]
     == limits.warmth_of(stage, days)
 
   if days.size > 0 { warmth_adds_up(climate, stage, start, days[..days.size - 1]) }
+}
+
+// SPEC.md's rules as a gardener meets them. Every day from sowing to harvest is in exactly one
+// stage, its night spares that stage, and its daylight and lamp hours keep to that stage's limits.
+pub proof fn every_growing_day_is_safe(
+  climate: Climate,
+  crop: Crop,
+  lamp: Lamp,
+  start: Size,
+  number: Size,
+) {
+  require start < climate.records.size
+  require sow(climate, crop, lamp, start).harvest_day() is some(last) and start <= number <= last
+
+  spec runs = sow(climate, crop, lamp, start).runs
+
+  claim any run in runs { run.start <= number < run.end }
+  claim every at, run in runs {
+    every earlier in 0..at { runs[earlier].end <= run.start }
+  }
+
+  claim every at, run in runs {
+    if run.start <= number < run.end {
+      day = climate.day(number)
+      stage = crop.stages[at]
+      lit = day.day_length
+        + (if run.lighting() is some(lighting) { lamp_hours(day, lighting.day_length) } else { 0 })
+      day.low > stage.killing_cold and stage.min_day_length <= lit <= stage.max_day_length
+    }
+  }
 }
