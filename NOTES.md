@@ -25,6 +25,8 @@ SPEC.md leaves these open. Each is followed by what the program does today.
 7. Every weekly sowing is tried, and no sowing window includes one that's ruled out.
 
 ## Other rules
+- A reading is rounded to the nearest hundredth, and a tie to the even one. A crop's limit that has
+  too many decimal places is refused.
 - A day's warmth is the mean of its low and high, less the stage's base temperature, and at least 0.
 - The sowing day is the first stage's first day. A stage ends on the day that completes its warmth,
   and the next starts the day after, from nothing: spare warmth isn't carried over.

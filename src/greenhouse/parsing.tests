@@ -13,6 +13,60 @@ test "a climate's columns are found by name, and its readings are rounded" {
   expect parse_climate(text).records == mild_days(1)
 }
 
+// The day on a row whose four readings are these.
+fn read_day(low: Str, high: Str, light: Str, day_length: Str) -> Day {
+  parse_climate("{header}2026-01-01,{low},{high},{light},{day_length}").records[0]
+}
+
+test "every reading is rounded to the nearest hundredth, and a tie to the even one" {
+  (written, hundredths) = each(
+    ("1.004", 100),
+    ("1.005", 100),
+    ("1.0051", 101),
+    ("1.009", 101),
+    ("1.015", 102),
+    ("0.29", 29),  // As a float, a hundred times this is just under 29.
+    ("0.004", 0),
+  )
+  day = read_day(written, written, written, written)
+  expect [day.low.units, day.high.units, day.light.units, day.day_length.units] == [hundredths; 4]
+  frost = read_day("-{written}", "-{written}", "0", "0")
+  expect frost.low.units == -hundredths and frost.high.units == -hundredths
+}
+
+test "a night at or just below a killing cold never reads as above it" (limit: Temperature) {
+  for thousandths in 0..10 {
+    low = units.DegreeDays.units(max(10 * limit.units - thousandths, -100_000))
+    expect read_day("{low}", "100", "0", "0").low <= limit
+  }
+}
+
+test "readings of two places come back exactly, each in its own column" (day: Day) {
+  (low, high) = (min(day.low, day.high), max(day.low, day.high))
+  text = "light,high,day_length,date,low\n{day.light},{high},{day.day_length},{day.date},{low}\n"
+  expect parse_climate(text).records == [Day { ..day, low, high }]
+  expect parse_climate(text.replace(",", ";").replace(".", ",")).records
+    == [Day { ..day, low, high }]
+}
+
+test "the ends of each range are accepted, and a hundredth beyond them isn't" {
+  expect climate_error("2026-01-01,-100,100,0,0\n2026-01-02,-100,100,500,24") == "accepted"
+  (readings, column) = each(
+    ("-100.01,20,12,12", "low"),
+    ("10,100.01,12,12", "high"),
+    ("10,20,-0.01,12", "light"),
+    ("10,20,500.01,12", "light"),
+    ("10,20,12,-0.01", "day_length"),
+  )
+  expect climate_error("2026-01-01,{readings}").starts_with("line 2: {column} must be")
+}
+
+// Skipping a first or last row would leave no gap to give it away.
+test "a row that's incomplete or ambiguous is refused, and never skipped" {
+  row = each(",-5,20,12,12", "2026-01-02,-5,,,", "2026-01-02,-5,20", "2026-01-02,-1,5,20,12,12")
+  expect climate_error("2026-01-01,10,20,12,12\n{row}\n").contains("line 3")
+}
+
 test "semicolons can go with either decimal mark, but not with both" {
   nordic = "date;low;high;light;day_length\n2026-01-01;-1,500;20,5;12;12\n"
   expect parse_climate(nordic).records[0].low == -1.5
@@ -42,6 +96,8 @@ test "a limit that's misspelled, missing or impossible is refused" {
   (right, wrong) = each(
     ("max_day_length", "max_daylength"),
     (`"killing_cold": 0,`, ""),
+    (`"killing_cold": 0,`, `"killing_cold": 0.005,`),
+    (`"killing_cold": 0,`, `"killing_cold": 0, "killing_cold": -9,`),
     (`"degree_days": 50`, `"degree_days": 0`),
     (`"max_days": 10`, `"max_days": 0`),
     (`"max_day_length": 16`, `"max_day_length": 9`),
