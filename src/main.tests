@@ -1,7 +1,9 @@
 // These tests run the real main on a simulated machine.
 import json
 import server/scenarios { CommandResult, run_command, write_file }
-import ./greenhouse/samples { mild_days, salad }
+import ./greenhouse/climate { Day }
+import ./greenhouse/crops { Stage }
+import ./greenhouse/samples { leafing, mild_days, salad }
 
 // The salad takes eight days. Its first two sowings are fine, the third meets a frost, the next two
 // need lamps, and the last outlasts the records.
@@ -15,7 +17,7 @@ fn climate_csv() -> Text {
   to_csv(days)
 }
 
-fn to_csv(days: [climate.Day]) -> Text {
+fn to_csv(days: [Day]) -> Text {
   rows = days.map(day => "{day.date},{day.low},{day.high},{day.light},{day.day_length}\n")
   "date,low,high,light,day_length\n" + rows.join("")
 }
@@ -28,8 +30,8 @@ fn with_tool(scene: fn()) {
   })
 }
 
-fn printed(text: Str) -> CommandResult {
-  CommandResult { stdout: "{text}\n\nLamp hours are for a lamp of 200 µmol/m²/s.\n" }
+fn printed(text: Str, lamp: Int = 200) -> CommandResult {
+  CommandResult { stdout: "{text}\n\nLamp hours are for a lamp of {lamp} µmol/m²/s.\n" }
 }
 
 fn refused(message: Str) -> CommandResult {
@@ -121,6 +123,54 @@ test "--sow lists each growing day once, under its stage" with scenarios {
     expect run_command("days.csv crops.json --sow 2025-12-31")
       == refused("2025-12-31 isn't in the records")
     expect run_command("days.csv crops.json --sow 2026-01-27 --weeks").exit_code == 2
+  })
+}
+
+test "--lamp sets the lamp hours of every stage, in each kind of report" with scenarios {
+  // Each stage takes two days, and this lamp gives 1.8 mol an hour.
+  var days = mild_days(4).map(day => Day { ..day, light: 8.2 })
+  (days[1].day_length, days[2].day_length, days[3].light) = (15, 11, 4.6)
+  stage = Stage { ..leafing(), degree_days: 20 }
+  kale = Crop { name: "Kale", stages: [stage, Stage { ..stage, name: "heading" }] }
+  summary = """
+    Kale: marginal
+      sow  2026-01-01  harvest 2026-01-04, with 6 lamp hours
+    """
+  weekly = """
+    Kale: marginal
+      2026-01-01  marginal  harvest 2026-01-04
+                            leafing: too little light (8.2 of 10 mol/m² a day); lengthen days to 14 h with 2 lamp hours
+                            heading: too little light (6.4 of 10 mol/m² a day); lengthen days to 13.5 h with 4 lamp hours
+    """
+  daily = """
+    Kale: marginal
+
+    leafing: too little light (8.2 of 10 mol/m² a day); lengthen days to 14 h with 2 lamp hours
+      date          low   high  degree days  light  day length  lamp hours
+      2026-01-01  10.00  20.00       10.000   8.20       12.00        2.00
+      2026-01-02  10.00  20.00       20.000   8.20       15.00        0.00
+
+    heading: too little light (6.4 of 10 mol/m² a day); lengthen days to 13.5 h with 4 lamp hours
+      date          low   high  degree days  light  day length  lamp hours
+      2026-01-03  10.00  20.00       10.000   8.20       11.00        2.50
+      2026-01-04  10.00  20.00       20.000   4.60       12.00        1.50
+    """
+  with_tool(() => {
+    write_file("dim.csv", to_csv(days))
+    write_file("kale.json", json.encode([kale]))
+    expect run_command("dim.csv kale.json --lamp 500") == printed(summary, lamp: 500)
+    expect run_command("dim.csv kale.json --lamp 500 --weeks") == printed(weekly, lamp: 500)
+    expect run_command("dim.csv kale.json --lamp 500 --sow 2026-01-01") == printed(daily, lamp: 500)
+  })
+}
+
+test "without --crop, every crop is judged by its own limits, in the file's order" with scenarios {
+  basil = Crop { name: "Basil", stages: [Stage { ..leafing(), killing_cold: 10 }] }
+  with_tool(() => {
+    write_file("two.json", json.encode([salad(), basil]))
+    output = run_command("days.csv two.json").stdout
+    expect output.lines().filter(line => not line.starts_with(" ")).first_items(3)
+      == ["Salad: suitable", "", "Basil: unsuitable"]
   })
 }
 

@@ -28,3 +28,49 @@ test "the weekly list suggests no lamps for a sowing that a later stage rules ou
     "  2026-01-01  unsuitable  flowering: killing night (10 °C on 2026-01-06)",
   ]
 }
+
+test "a window's lamp hours run from the least to the most, whichever weeks need them" {
+  // These need 5, 10 and 20 lamp hours, and 5 would sort last as text.
+  needs: List<units.DailyLight> = [9.1, 8.2, 6.4]
+  order = each([0, 1, 2], [0, 2, 1], [1, 0, 2], [1, 2, 0], [2, 0, 1], [2, 1, 0])
+  var days = mild_days(21)
+  for number, edit day in days { day.light = needs[order[number / 7]] }
+  climate = Climate.new(days)
+  crop = Crop { name: "Cress", stages: [leafing()] }
+  expect summary(climate, crop, assessments.assess(climate, crop, 250)).lines() == [
+    "Cress: marginal",
+    "  sow  2026-01-01 to 2026-01-15  harvest 2026-01-05 to 2026-01-19, with 5 to 20 lamp hours",
+  ]
+}
+
+test "ruled-out weeks only share a line if they're neighbors, with the same stage and shortage" {
+  // A sowing leafs for five days, and flowers for two.
+  var days = mild_days(42)
+  for number in [0, 7, 21, 33] { days[number].low = -1 }
+  days[40].high = 40
+  climate = Climate.new(days)
+  crop = Crop {
+    name: "Pea",
+    stages: [leafing(), Stage { ..leafing(), name: "flowering", degree_days: 10.001 }],
+  }
+
+  expect summary(climate, crop, assessments.assess(climate, crop, 250)).lines() == [
+    "Pea: suitable",
+    "  sow  2026-01-15                harvest 2026-01-21",
+    "  not  2026-01-01 to 2026-01-08  leafing: killing night",
+    "  not  2026-01-22                leafing: killing night",
+    "  not  2026-01-29                flowering: killing night",
+    "  not  2026-02-05                flowering: killing heat",
+  ]
+}
+
+test "a name can't forge a line of a report, or send the terminal a command" {
+  name = "x\n  sow\u{1b}[2J"
+  climate = Climate.new(mild_days(1))
+  crop = Crop { name, stages: [Stage { ..leafing(), name }] }
+  assessment = assessments.assess(climate, crop, 200)
+  text = summary(climate, crop, assessment)
+    + weekly(climate, crop, assessment)
+    + daily(climate, crop, assessment.weeks[0])
+  expect not text.contains("\n  sow") and not text.contains("\u{1b}")
+}
