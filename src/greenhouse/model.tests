@@ -1,28 +1,36 @@
 // Compares the library with a plain model that grows each sowing a day at a time. The model shares
 // the library's types, but calls none of its code.
 import random { Rng }
+import time { Date }
 import ./assessments { assess }
 import ./climate { Climate, Day }
 import ./crops { Crop, Stage }
 import ./samples { mild_days }
-import ./sowings { Outcome }
+import ./sowings { Outcome, Verdict }
 import ./units { Celsius, DegreeDays, Hours, Moles }
 
 // A stage's first day, the day after its last, and how it went.
 type Entry = (Int, Int, Text)
 
-// `records` are exactly a year, which repeats, or fewer.
+// The record to go back to after the last one, which is the next date's, a year earlier.
+fn restart(records: [Day]) -> Size? {
+  next = try records[records.size - 1].date.plus_days(1)
+  anniversary = Date.of(next.year - 1, next.month, next.day) else Date.of(next.year - 1, 3, 1)
+  records.find_where(day => day.date == anniversary)
+}
+
 fn model_sowing(records: [Day], crop: Crop, lamp: Int, sown: Int) -> List<Entry> {
-  var entries = List<Entry>(), today = sown
+  var entries = List<Entry>(), today = sown, record = sown
   for stage in crop.stages {
     var days = List<Day>(), warmth = 0.0  // Whole and half degrees are exact in a float.
     while warmth < F64(stage.degree_days) and days.size < stage.max_days {
-      if today == records.size and records.size < 365 { break }
-      day = records[today % 365]
+      if record == records.size { record = restart(records) else break }
+      day = records[record]
       mean = (F64(day.low) + F64(day.high)) / 2.0
       if mean > F64(stage.base_temperature) { warmth += mean - F64(stage.base_temperature) }
       days.push(day)
       today += 1
+      record += 1
     }
 
     outcome = model_outcome(stage, days, warmth >= F64(stage.degree_days), lamp)
@@ -59,6 +67,20 @@ fn model_outcome(stage: Stage, days: [Day], is_complete: Bool, lamp: Int) -> Tex
   "dark"
 }
 
+// A sowing's verdict, its harvest day, and its lamp hours in hundredths.
+fn model_totals(entries: [Entry]) -> (Verdict, Size?, Int) {
+  var hundredths = 0
+  for (_, _, outcome) in entries {
+    if outcome.words().list() is ["lamps", _, hours] {
+      hundredths += hours.to_int() else panic("the model wrote a number")
+    } else if outcome != "met" {
+      return (:unsuitable, none, hundredths)
+    }
+  }
+
+  (if hundredths > 0 { :marginal } else { :suitable }, entries[entries.size - 1].1 - 1, hundredths)
+}
+
 fn describe(outcome: Outcome) -> Text {
   match outcome {
     :met => "met"
@@ -75,7 +97,15 @@ fn describe(outcome: Outcome) -> Text {
 
 // The values are coarse, so that many readings sit exactly on a limit.
 fn random_records(edit rng: Rng) -> List<Day> {
-  var records = mild_days(if rng.below(4) == 0 { 365 } else { 1 + rng.below(60) })
+  count = match rng.below(8) {
+    0 | 1 => 364 + rng.below(4)
+    2 => 365 + rng.below(400)
+    else => 1 + rng.below(60)
+  }
+
+  // Most of the longer records hold February 29, 2024, or start or end close to it.
+  first_day = ["01-01", "02-27", "02-28", "03-01", "03-02"][rng.below(5)]
+  var records = mild_days(count, from: "{2023 + rng.below(2)}-{first_day}")
   for edit day in records {
     day.low = Celsius(rng.below(20) - 3)
     day.high = day.low + Celsius(rng.below(20))
@@ -107,13 +137,16 @@ fn compare_with_model(seed: u32) -> Set<Text> {
   stage_count = 1 + rng.below(4)
   crop = Crop { name: "Weed", stages: List.filled_by(stage_count, _ => random_stage(edit rng)) }
   lamp = 25 * (1 + rng.below(10))
-  actual = assess(Climate.new(records), crop, lamp).weeks.map(sowing => {
+  weeks = assess(Climate.new(records), crop, lamp).weeks
+  actual = weeks.map(sowing => {
     sowing.runs.map(run => (Int(run.start), Int(run.end), describe(run.outcome)))
   })
 
   var expected = List<List<Entry>>()
   for sown in 0..records.size by 7 { expected.push(model_sowing(records, crop, lamp, sown)) }
   expect actual == expected
+  expect weeks.map(sowing => (sowing.verdict(), sowing.harvest_day(), sowing.lamp_hours().units))
+    == expected.map(entries => model_totals(entries))
   for entries in expected {
     for (_, _, outcome) in entries { kinds.add(outcome.cut(' ').0) }
   }
