@@ -1,9 +1,11 @@
 // These tests run the real main on a simulated machine.
 import json
+import random
 import server/scenarios { CommandResult, run_command, write_file }
 import ./greenhouse/climate { Day }
 import ./greenhouse/crops { Stage }
-import ./greenhouse/samples { leafing, mild_days, salad }
+import ./greenhouse/samples { leafing, mild_days, random_crop, random_records, salad }
+import ./greenhouse/units { Hours }
 
 // The salad takes eight days. Its first two sowings are fine, the third meets a frost, the next two
 // need lamps, and the last outlasts the records.
@@ -183,5 +185,51 @@ test "a December sowing meets January's frost, and the report says that the year
     output = run_command("year.csv crops.json --weeks").stdout
     expect output.contains("2026-12-31  unsuitable  leafing: killing night (-2 °C on 2027-01-05)")
     expect output.ends_with("Days after 2026-12-31 repeat the last recorded year.\n")
+  })
+}
+
+fn hundredths(cell: Str) -> Int { (Hours.read(cell) else panic("not a number")).units }
+
+// Sets a timer by the plan that --sow printed, and checks that the crop gets all that it needs.
+fn follow_plan(plan: Str, records: [Day], crop: Crop, lamp: Int, sown: Size) {
+  sections = plan.split_text("\n\n").list()
+  expect sections.size == crop.stages.size + 2  // The others are the heading and the assumptions.
+  var today = sown
+  for at, stage in crop.stages {
+    rows = sections[at + 1].lines()[2..].map(line => line.words().list())
+    var micromoles = 0
+    for row in rows {
+      day = records[today]
+      lamp_hours = if row[6] == "-" { 0 } else { hundredths(row[6]) }
+      expect row[0] == "{day.date}" and day.low > stage.killing_cold
+      expect stage.min_day_length.units
+        <= day.day_length.units + lamp_hours
+        <= stage.max_day_length.units
+      micromoles += day.light.units * 10_000 + lamp_hours * 36 * lamp
+      today += 1
+    }
+
+    expect micromoles >= stage.min_light.units * 10_000 * rows.size
+  }
+}
+
+test "a gardener who follows a printed plan keeps every stage within its limits" with scenarios {
+  with_tool(() => {
+    var rng = random.new(1), lit_plans = 0
+    for _ in 0..200 {
+      // These are too few to repeat, so a sowing that passes only meets recorded days.
+      var records = random_records(edit rng)
+      records.truncate(70)
+      crop = random_crop(edit rng)
+      (lamp, sown) = (25 * (1 + rng.below(40)), rng.below(min(records.size, 10)))
+      write_file("days.csv", to_csv(records))
+      write_file("crops.json", json.encode([crop]))
+      plan = run_command("days.csv crops.json --lamp {lamp} --sow {records[sown].date}").stdout
+      if plan.starts_with("Weed: unsuitable") { continue }
+      follow_plan(plan, records, crop, lamp, sown)
+      if plan.starts_with("Weed: marginal") { lit_plans += 1 }
+    }
+
+    expect lit_plans >= 20
   })
 }

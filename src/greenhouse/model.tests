@@ -1,13 +1,12 @@
 // Compares the library with a plain model that grows each sowing a day at a time. The model shares
 // the library's types, but calls none of its code.
-import random { Rng }
+import random
 import time { Date }
 import ./assessments { assess }
 import ./climate { Climate, Day }
 import ./crops { Crop, Stage }
-import ./samples { mild_days }
+import ./samples { random_crop, random_records }
 import ./sowings { Outcome, Verdict }
-import ./units { Celsius, DegreeDays, Hours, Moles }
 
 // A stage's first day, the day after its last, and how it went.
 type Entry = (Int, Int, Text)
@@ -95,47 +94,11 @@ fn describe(outcome: Outcome) -> Text {
   }
 }
 
-// The values are coarse, so that many readings sit exactly on a limit.
-fn random_records(edit rng: Rng) -> List<Day> {
-  count = match rng.below(8) {
-    0 | 1 => 364 + rng.below(4)
-    2 => 365 + rng.below(400)
-    else => 1 + rng.below(60)
-  }
-
-  // Most of the longer records hold February 29, 2024, or start or end close to it.
-  first_day = ["01-01", "02-27", "02-28", "03-01", "03-02"][rng.below(5)]
-  var records = mild_days(count, from: "{2023 + rng.below(2)}-{first_day}")
-  for edit day in records {
-    day.low = Celsius(rng.below(20) - 3)
-    day.high = day.low + Celsius(rng.below(20))
-    day.light = Moles.units(90 * rng.below(15))
-    day.day_length = Hours.units(10 * rng.below(161))
-  }
-
-  records
-}
-
-fn random_stage(edit rng: Rng) -> Stage {
-  Stage {
-    name: "growing",
-    base_temperature: Celsius(rng.below(10)),
-    degree_days: DegreeDays(1 + rng.below(40)),
-    max_days: 1 + rng.below(15),
-    killing_cold: Celsius(rng.below(5) - 5),
-    killing_heat: if rng.below(2) == 0 { Celsius(28 + rng.below(5)) } else { none },
-    min_light: Moles.units(90 * rng.below(15)),
-    min_day_length: Hours(rng.below(2) * rng.below(13)),
-    max_day_length: if rng.below(2) == 0 { 24 } else { Hours.units(10 * (130 + rng.below(40))) },
-  }
-}
-
 // Returns the kinds of outcome that came up.
 fn compare_with_model(seed: u32) -> Set<Text> {
   var rng = random.new(seed), kinds = Set<Text>()
   records = random_records(edit rng)
-  stage_count = 1 + rng.below(4)
-  crop = Crop { name: "Weed", stages: List.filled_by(stage_count, _ => random_stage(edit rng)) }
+  crop = random_crop(edit rng)
   lamp = 25 * (1 + rng.below(10))
   weeks = assess(Climate.new(records), crop, lamp).weeks
   actual = weeks.map(sowing => {

@@ -1,7 +1,9 @@
 // Plain values for the library's tests to vary.
+import random { Rng }
 import time { Date }
 import ./climate { Day }
 import ./crops { Crop, Stage }
+import ./units { Celsius, DegreeDays, Hours, Moles }
 
 pub fn date(text: Str) -> Date { Date.read(text) else panic("not a date") }
 
@@ -42,4 +44,44 @@ pub fn salad() -> Crop {
   }
 
   Crop { name: "Salad", stages: [sprouting, leafing()] }
+}
+
+// The values are coarse, so that many readings sit exactly on a limit.
+pub fn random_records(edit rng: Rng) -> List<Day> {
+  count = match rng.below(8) {
+    0 | 1 => 364 + rng.below(4)
+    2 => 365 + rng.below(400)
+    else => 1 + rng.below(60)
+  }
+
+  // Most of the longer records hold February 29, 2024, or start or end close to it.
+  first_day = ["01-01", "02-27", "02-28", "03-01", "03-02"][rng.below(5)]
+  var records = mild_days(count, from: "{2023 + rng.below(2)}-{first_day}")
+  for edit day in records {
+    day.low = Celsius(rng.below(20) - 3)
+    day.high = day.low + Celsius(rng.below(20))
+    day.light = Moles.units(90 * rng.below(15))
+    day.day_length = Hours.units(10 * rng.below(161))
+  }
+
+  records
+}
+
+fn random_stage(edit rng: Rng) -> Stage {
+  Stage {
+    name: "growing",
+    base_temperature: Celsius(rng.below(10)),
+    degree_days: DegreeDays(1 + rng.below(40)),
+    max_days: 1 + rng.below(15),
+    killing_cold: Celsius(rng.below(5) - 5),
+    killing_heat: if rng.below(2) == 0 { Celsius(28 + rng.below(5)) } else { none },
+    min_light: Moles.units(90 * rng.below(15)),
+    min_day_length: Hours(rng.below(2) * rng.below(13)),
+    max_day_length: if rng.below(2) == 0 { 24 } else { Hours.units(10 * (130 + rng.below(40))) },
+  }
+}
+
+pub fn random_crop(edit rng: Rng) -> Crop {
+  stage_count = 1 + rng.below(4)
+  Crop { name: "Weed", stages: List.filled_by(stage_count, _ => random_stage(edit rng)) }
 }
