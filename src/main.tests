@@ -59,6 +59,9 @@ test "a weaker lamp saves fewer sowings" with scenarios {
     expect output.contains("sow  2026-01-22                harvest 2026-01-29, with 20 lamp hours")
     expect output.contains("not  2026-01-29                leafing: too little light")
     expect run_command("days.csv crops.json --lamp 0").exit_code == 2
+    expect run_command("days.csv crops.json --lamp 1").exit_code == 0
+    expect run_command("days.csv crops.json --lamp 10000").exit_code == 0
+    expect run_command("days.csv crops.json --lamp 10001").exit_code == 2
   })
 }
 
@@ -97,6 +100,7 @@ test "--crop picks a crop by its name, in any case" with scenarios {
     output = run_command("days.csv two.json --crop GRÆNKÁL").stdout
     expect output.starts_with("Grænkál: suitable") and not output.contains("Salad")
     expect run_command("days.csv two.json --crop fig") == refused("no crop is named fig")
+    expect run_command("days.csv two.json --crop sal") == refused("no crop is named sal")
     write_file("empty.json", "[]")
     expect run_command("days.csv empty.json") == refused("empty.json: there are no crops")
   })

@@ -16,6 +16,22 @@ test "each shortage is given with its own figures" {
   }
 }
 
+test "a shortage is set against the limit that it breaks, and no other" {
+  stage = Stage { ..leafing(), max_days: 7, min_light: 8, min_day_length: 9 }
+  expect explain(stage, :too_little_warmth(1)).ends_with("(1 of 50 degree days in 7 days)")
+  expect explain(stage, :too_little_light(1)).ends_with("(1 of 8 mol/m² a day)")
+  expect explain(stage, :days_too_short(mild_days(1)[0])).ends_with("needs 9)")
+}
+
+test "a day-by-day plan counts each stage's warmth from its own base temperature" {
+  climate = Climate.new(mild_days(3))
+  first = Stage { ..leafing(), degree_days: 10 }
+  crop = Crop { name: "Pea", stages: [first, Stage { ..first, base_temperature: 9 }] }
+  plan = daily(climate, crop, sowings.sow(climate, crop, 200, 0))
+  rows = plan.lines().filter(line => line.starts_with("  2026"))
+  expect rows.map(row => row.words().list()[3]) == ["10.000", "6.000", "12.000"]
+}
+
 test "the weekly list suggests no lamps for a sowing that a later stage rules out" {
   climate = Climate.new(mild_days(7).map(day => Day { ..day, light: 9 }))
   crop = Crop {

@@ -92,6 +92,12 @@ const salad_json = `[{"name": "Salad", "stages": [`
 
 test "crops are read with their optional limits" { expect parse_crops(salad_json) == [salad()] }
 
+test "a limit that's left out rules nothing out" {
+  stage = parse_crops(salad_json)[0].stages[0]
+  expect stage.killing_heat is none and stage.min_light == 0
+  expect stage.min_day_length == 0 and stage.max_day_length == 24
+}
+
 test "a limit that's misspelled, missing or impossible is refused" {
   (right, wrong) = each(
     ("max_day_length", "max_daylength"),
