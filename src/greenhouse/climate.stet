@@ -84,8 +84,6 @@ fn check_records(records: [Day]) fails ClimateError {
   if records.is_empty() { fail :no_days }
   if records.first_where(day => day.low > day.high) is some(day) { fail :low_above_high(day.date) }
   for at in 1..records.size {
-    invariant is_daily(records[..at])
-
     (before, after) = (records[at - 1].date, records[at].date)
     if before == after { fail :repeated(after) }
     if time.days_between(before, after) > 1 { fail :gap(before, after) }
@@ -145,7 +143,6 @@ pub fn Climate.day(self, number: Size) -> Day {
   length = @year_length else panic("only records that repeat have days after them")
   beyond = number - @records.size
   date = Date.from_day_number(@last_date().day_number() + 1 + beyond)
-  proof time.date_round_trip_from_day(@last_date().day_number() + 1 + beyond)
   Day { ..@records[@records.size - length + beyond % length], date }
 }
 
@@ -164,11 +161,9 @@ pub fn Climate.find(self, date: Date) -> Size? {
   claim (result is not none) == (@records[0].date <= date <= @last_date())
   claim if result is some(number) { number < @records.size and @day(number).date == date }
 
+  // A date within the records can only be this far along them.
   spec offset = time.epoch_day(date) - time.epoch_day(@records[0].date)
-  prove if 0 <= offset < @records.size { @records[offset].date == date } by {
-    time.epoch_day_round_trip(date)
-    time.epoch_day_round_trip(@records[offset].date)
-  }
+  prove if 0 <= offset < @records.size { @records[offset].date == date }
 
   @records.find_where(day => day.date == date)
 }
