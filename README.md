@@ -62,17 +62,32 @@ For every climate, crop and lamp, in the answers that the library returns:
 
 - A sowing passes only when all its stages complete in time and meet their own limits, with the
   suggested lamp hours if it's marginal.
-- No stage gets through a night at or below its killing cold, with or without lamps.
-- Each growing day belongs to exactly one stage, and no stage runs on once it has its warmth.
-- On every day, daylight and suggested lamp hours together stay within the stage's maximum.
-- A stage really meets the shortage that's named. If it's ruled out for light, no timetable for the
-  lamp that keeps within the maximum day length would do.
-- Every weekly sowing is tried, a crop's verdict is its best sowing's, and the windows hold exactly
-  the sowings that pass.
+- No stage gets through a night at or below its killing cold, with or without lamps, whether that
+  night is a recorded one or comes after the records.
+- Each date from sowing to harvest belongs to exactly one stage, and none is skipped. A day's warmth
+  is its mean temperature above the stage's base, and no stage runs on once it has its warmth.
+- On every day, daylight and suggested lamp hours together stay within the stage's maximum. No
+  shorter quarter of an hour would be enough. A stage's total is the sum of its days' lamp hours,
+  and a sowing's is the sum of its stages'.
+- A stage really meets the shortage that's named, with the figure that's given, and has none that
+  comes before it in NOTES.md's order. If it's ruled out for light, no timetable for the lamp that
+  keeps within the maximum day length would do. Short days never rule it out.
+- Every weekly sowing is tried, and a crop's verdict is its best sowing's. The windows hold exactly
+  the sowings that pass, in order, and none could be longer.
+- Records are accepted exactly when there's at least one, no date is missing or repeated, and no
+  low is above its high. None is lost or changed.
+- Records repeat exactly when they cover a year. Each day of their last year then comes round in
+  turn, starting from the date a year before the first unrecorded one (March 1 for a February 29).
 
-**Only tested:** the formula for a day's warmth, which days follow the last record, that the lighting
-is the shortest that's enough, which of several shortages is named, the harvest dates, mean light and
-sums of lamp hours in a report, reading the files, and all that the command prints. The library is
-also compared with a plain day-by-day model on random climates and crops.
+**Where the proofs stop.** They begin with days and crops that have already been read, and end with
+the library's answers, before those are put into words. They're about calls that return, so they
+don't rule out a panic, or running out of memory.
 
-**Checked at run time:** the ranges of the inputs, and that the records have no gaps or repeats.
+**Only tested:** reading and rounding the files, the limits that a crop gets by default, which fault
+in the records is named, that the day named in a shortage is the first to break the limit, and the
+whole command: its options, and all that it prints, such as a window's range of lamp hours. One test
+follows the printed `--sow` plans for random greenhouses, and checks them against the crops' limits.
+The library is also compared with a plain day-by-day model on random climates and crops.
+
+**Checked at run time:** the ranges of the inputs, the day numbers that a caller of the library
+passes, and that no arithmetic overflows.
