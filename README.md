@@ -73,7 +73,7 @@ For every climate, crop and lamp, in the answers that the library returns:
   comes before it in NOTES.md's order. If it's ruled out for light, no timetable for the lamp that
   keeps within the maximum day length would do. Short days never rule it out.
 - Every weekly sowing is tried, and a crop's verdict is its best sowing's. The windows hold exactly
-  the sowings that pass, in order, and none could be longer.
+  the sowings that pass, in order, and two that touch have different verdicts.
 - Records are accepted exactly when there's at least one, no date is missing or repeated, and no
   low is above its high. None is lost or changed.
 - Records repeat exactly when they cover a year. Each day of their last year then comes round in
