@@ -74,6 +74,11 @@ test "semicolons can go with either decimal mark, but not with both" {
   expect parse_climate(nordic.replace("-1,", "-1.")) fails csv.RecordError { .. }
 }
 
+test "a comma in a note isn't taken for a decimal mark" {
+  text = "date;low;high;light;day_length;note\n2026-01-01;-1.5;20;12;12;cold, windy\n"
+  expect parse_climate(text).records[0].low == -1.5
+}
+
 test "a reading that's missing or impossible is refused" {
   expect climate_error("2026-01-01,-999,20,12,12") == "line 2: low must be -100 to 100 °C"
   expect climate_error("2026-01-01,10,1e300,12,12") == "line 2: high must be -100 to 100 °C"
