@@ -79,6 +79,19 @@ test "a comma in a note isn't taken for a decimal mark" {
   expect parse_climate(text).records[0].low == -1.5
 }
 
+test "what's in another column never changes how a day is read" (day: Day, noise: Text) {
+  (separator, mark) = each((",", "."), (";", "."), (";", ","), ("\t", "."), ("\t", ","))
+  other = noise + each("", ", ", "; ", "\t", " 1,5", " 1.5", ",,,,,,", ";;;;;;", "||||||")
+  (heading, note) = each(("note", other), ("note {other}", "none"), ("note {other}", other))
+  record = Day { ..day, low: min(day.low, day.high), high: max(day.low, day.high) }
+  cells = "{record.date} {record.low} {record.high} {record.light} {record.day_length}"
+
+  var writer = csv.Writer.for_programs(separator[0])
+  writer.write_row(["date", "low", "high", "light", "day_length", heading])
+  writer.write_row(cells.words().map(cell => cell.replace(".", mark)) + [note])
+  expect parse_climate(writer.take_text()).records == [record]
+}
+
 test "a reading that's missing or impossible is refused" {
   expect climate_error("2026-01-01,-999,20,12,12") == "line 2: low must be -100 to 100 °C"
   expect climate_error("2026-01-01,10,1e300,12,12") == "line 2: high must be -100 to 100 °C"
