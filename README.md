@@ -28,10 +28,11 @@ Among the lines that this prints:
 It exits with 0 whatever the verdicts are, 2 for bad input, and 3 if its output was lost. The
 figures in examples/ are made up, and aren't growing advice.
 
-**The climate** is CSV, with a row for every day and no gaps. Its columns are `date` (as 2026-01-31),
-`low` and `high` (-100 to 100 °C), `light` (0 to 500 mol/m²) and `day_length` (0 to 24 hours).
-Readings are rounded to hundredths. Semicolons and decimal commas work too. Give a year or more, and
-the last year repeats for sowings that outlast the records.
+**The climate** is CSV in UTF-8, with a row for every day and no gaps. Its columns are `date` (as
+2026-01-31), `low` and `high` (-100 to 100 °C), `light` (0 to 500 mol/m²) and `day_length` (0 to 24
+hours), and any others are ignored. Readings are rounded to hundredths. Semicolons or tabs may
+separate the cells, and then decimal commas work too. Give a year or more, and the last year repeats
+for sowings that outlast the records.
 
 **The crops** are a JSON list, as in examples/crops.json. Each has a `name` and its `stages`, which
 have these fields. Temperatures, light and hours take up to two decimal places.

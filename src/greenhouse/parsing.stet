@@ -6,6 +6,8 @@ import ./climate { Climate, Day }
 import ./crops { Crop }
 import ./units { Celsius, DailyLight, DayLength, Hours, Moles, Temperature }
 
+const separators: List<csv.Separator> = [',', ';', '\t', '|']
+
 pub data BadReading { line: Size, column: Text, expected: Text }
 
 BadReading is Shown {
@@ -19,15 +21,9 @@ data Row { date: Date, low: F64, high: F64, light: F64, day_length: F64 }
 Row is csv.Csv
 
 pub fn parse_climate(text: Str) -> Climate {
-  // A Nordic spreadsheet writes 4,5 for four and a half, and puts semicolons between its cells.
-  separator = csv.guess_separator(text)
-  options = csv.RecordOptions {
-    trim_cells: true,
-    decimal_mark: if separator != ',' and text.has(',') { :comma } else { :point },
-  }
-
-  var reader = csv.named_reader(text, separator), days = List<Day>()
-  reader.rename_columns(name => name.trim().lower_ascii())
+  separator = find_separator(text)
+  options = csv.RecordOptions { trim_cells: true, decimal_mark: find_decimal_mark(text, separator) }
+  var reader = row_reader(text, separator), days = List<Day>()
   while reader.next() {
     // A spreadsheet saves a blank row as a line of commas.
     if reader.row.all(cell => cell.is_blank()) { continue }
@@ -35,6 +31,36 @@ pub fn parse_climate(text: Str) -> Climate {
   }
 
   Climate.new(days)
+}
+
+fn row_reader(text: Str, separator: csv.Separator) -> csv.Reader {
+  var reader = csv.named_reader(text, separator)
+  reader.rename_columns(name => name.trim().lower_ascii())
+  reader
+}
+
+// The separator is the one that sets our own columns apart, whatever is in the others.
+fn find_separator(text: Str) -> csv.Separator {
+  for separator in separators {
+    reader = row_reader(text, separator) catch _ { continue }
+    if csv.column_names<Row>().all(name => reader.names.has(name)) { return separator }
+  }
+
+  // The header is wrong, and reading it with the likeliest separator will say how.
+  csv.guess_separator(text)
+}
+
+// A Nordic spreadsheet writes 4,5 for four and a half, and puts semicolons between its cells. Only
+// our own columns count, since a note may have a comma for any reason.
+fn find_decimal_mark(text: Str, separator: csv.Separator) -> csv.DecimalMark {
+  if separator == ',' { return :point }
+  columns = csv.column_names<Row>()
+  var reader = row_reader(text, separator)
+  while reader.next() {
+    if columns.any(name => reader.get(name) is some(cell) and cell.has(',')) { return :comma }
+  }
+
+  :point
 }
 
 fn Row.to_day(self, line: Size) -> Day {

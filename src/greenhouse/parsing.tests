@@ -74,6 +74,17 @@ test "semicolons can go with either decimal mark, but not with both" {
   expect parse_climate(nordic.replace("-1,", "-1.")) fails csv.RecordError { .. }
 }
 
+test "one decimal comma, in any row, sets the mark for the whole file" {
+  text = "date;low;high;light;day_length\n2026-01-01;1;20;12;12\n2026-01-02;2;20;12;11,5\n"
+  expect parse_climate(text).records[1].day_length == 11.5
+  expect parse_climate(text.replace(";1;", ";1.5;")) fails csv.RecordError { .. }
+}
+
+test "a header that lacks a column is refused by that column's name" {
+  text = "date,low,high,day_length\n2026-01-01,10,20,12\n".replace(",", each(",", ";"))
+  expect parse_climate(text) fails csv.RecordError { column: "light", .. }
+}
+
 test "a comma in a note isn't taken for a decimal mark" {
   text = "date;low;high;light;day_length;note\n2026-01-01;-1.5;20;12;12;cold, windy\n"
   expect parse_climate(text).records[0].low == -1.5
