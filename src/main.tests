@@ -192,6 +192,19 @@ test "a December sowing meets January's frost, and the report says that the year
   })
 }
 
+test "a stage that the repeated year never warms isn't blamed on the records" with scenarios {
+  // The year only has to repeat once before the calendar ends.
+  stage = Stage { ..leafing(), base_temperature: 15, max_days: 9_999_999 }
+  with_tool(() => {
+    write_file("year.csv", to_csv(mild_days(365, from: "9998-01-01")))
+    write_file("cacao.json", json.encode([Crop { name: "Cacao", stages: [stage] }]))
+    expect run_command("year.csv cacao.json").stdout.lines()[1]
+      == "  not  9998-01-01 to 9998-12-31  leafing: never warm enough"
+    expect run_command("year.csv cacao.json --sow 9998-12-31").stdout.lines()[2]
+      == "leafing: never warm enough (still short of 50 degree days when the calendar ends)"
+  })
+}
+
 fn hundredths(cell: Str) -> Int { (Hours.read(cell) else panic("not a number")).units }
 
 // Sets a timer by the plan that --sow printed, and checks that the crop gets all that it needs.
