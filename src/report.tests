@@ -1,5 +1,6 @@
+import random
 import ./greenhouse/climate { Day }
-import ./greenhouse/samples { leafing, mild_days }
+import ./greenhouse/samples { leafing, mild_days, random_crop }
 
 test "each shortage is given with its own figures" {
   day = Day { ..mild_days(1)[0], low: 0, high: 40 }
@@ -78,6 +79,30 @@ test "ruled-out weeks only share a line if they're neighbors, with the same stag
     "  not  2026-01-29                flowering: killing night",
     "  not  2026-02-05                flowering: killing heat",
   ]
+}
+
+test "a report blames the records only if there's less than a year of them" (seed: u32) {
+  // These are near the calendar's end, so a stage with no time limit soon reaches it.
+  (count, from) = (each(1, 364, 365, 366), each("9997-01-01", "9998-12-31"))
+  climate = Climate.new(mild_days(count, from))
+  var rng = random.new(seed)
+  var crop = random_crop(edit rng)
+  for edit stage in crop.stages {
+    stage.min_light = 0
+    stage.max_days = Int.max_value()
+    if rng.below(2) == 0 { stage.base_temperature = 15 }
+  }
+
+  assessment = assessments.assess(climate, crop, 200)
+  last = assessment.weeks[assessment.weeks.size - 1]
+  for text in [
+    summary(climate, crop, assessment),
+    weekly(climate, crop, assessment),
+    daily(climate, crop, last),
+  ] {
+    // Nothing in these mild days can stop a sowing, except running out of them.
+    expect text.contains("records") == (count < 365 and last.verdict() == :unsuitable)
+  }
 }
 
 test "a name can't forge a line of a report, or send the terminal a command" {
