@@ -39,4 +39,5 @@ SPEC.md leaves these open. Each is followed by what the program does today.
 - Lamps lengthen all the days of a stage to one length: the shortest whole quarter of an hour that
   is enough, or the stage's maximum if that comes first.
 - A repeated year keeps all of its 365 or 366 days, so each leap day can shift it by a day against
-  the calendar. It repeats until the calendar ends, on 9999-12-31.
+  the calendar. It repeats until the calendar ends, on 9999-12-31. A stage that's still unfinished
+  then is "never warm enough", which takes the place of the end of the records.

@@ -16,8 +16,9 @@ pub fn summary(climate: Climate, crop: Crop, assessment: Assessment) -> Text {
     window_row(climate, assessment.weeks[window.start..window.end], window.verdict)
   })
 
-  ruled_out = assessment.weeks.chunks_by(sowing => cause(crop, sowing)).filter_map(weeks => {
-    row: List<Text> = ["not", sowing_dates(climate, weeks), try cause(crop, weeks[0])]
+  alike = assessment.weeks.chunks_by(sowing => cause(climate, crop, sowing))
+  ruled_out = alike.filter_map(weeks => {
+    row: List<Text> = ["not", sowing_dates(climate, weeks), try cause(climate, crop, weeks[0])]
     row
   })
 
@@ -36,10 +37,10 @@ fn window_row(climate: Climate, weeks: [Sowing], verdict: Verdict) -> List<Text>
 }
 
 // What rules a sowing out, without the figures, so that neighboring weeks can share a line.
-fn cause(crop: Crop, sowing: Sowing) -> Text? {
+fn cause(climate: Climate, crop: Crop, sowing: Sowing) -> Text? {
   last = sowing.runs.size - 1
   :ruled_out(shortage) = sowing.runs[last].outcome else return none
-  "{crop.stages[last].name}: {label(shortage)}"
+  "{crop.stages[last].name}: {label(climate, shortage)}"
 }
 
 // Every weekly sowing, with the figures behind its verdict.
@@ -55,7 +56,7 @@ pub fn weekly(climate: Climate, crop: Crop, assessment: Assessment) -> Text {
         :ruled_out(_) => true
       }
 
-      if is_decisive { lines.push(describe(crop.stages[at], run.outcome)) }
+      if is_decisive { lines.push(describe(climate, crop.stages[at], run.outcome)) }
     }
 
     rows.push(["{climate.day(sowing.start).date}", sowing.verdict().name, lines[0]])
@@ -69,7 +70,8 @@ pub fn weekly(climate: Climate, crop: Crop, assessment: Assessment) -> Text {
 pub fn daily(climate: Climate, crop: Crop, sowing: Sowing) -> Text {
   var text = heading(crop, sowing.verdict())
   for at, run in sowing.runs {
-    text += "\n{printf.replace_control_chars(describe(crop.stages[at], run.outcome))}\n"
+    description = describe(climate, crop.stages[at], run.outcome)
+    text += "\n{printf.replace_control_chars(description)}\n"
     text += stage_table(climate, crop.stages[at], run)
   }
 
@@ -108,40 +110,42 @@ pub fn assumptions(climate: Climate, lamp: Lamp) -> Text {
   text
 }
 
-fn describe(stage: Stage, outcome: Outcome) -> Text {
+fn describe(climate: Climate, stage: Stage, outcome: Outcome) -> Text {
   match outcome {
     :met => "{stage.name}: within its limits"
-    :needs_lamps(shortage, lighting) => explain(stage, shortage)
+    :needs_lamps(shortage, lighting) => explain(climate, stage, shortage)
       + "; lengthen days to {number(lighting.day_length)} h"
       + " with {number(lighting.total_hours)} lamp hours"
-    :ruled_out(shortage) => explain(stage, shortage)
+    :ruled_out(shortage) => explain(climate, stage, shortage)
       + if shortage is :too_little_light(_) { "; the lamp can't make it up" } else { "" }
   }
 }
 
-fn explain(stage: Stage, shortage: Shortage) -> Text {
+fn explain(climate: Climate, stage: Stage, shortage: Shortage) -> Text {
   figures = match shortage {
     :killing_night(day) => "{number(day.low)} °C on {day.date}"
     :killing_heat(day) => "{number(day.high)} °C on {day.date}"
     :too_little_warmth(gathered) => "{number(gathered)} of {number(stage.degree_days)} degree days in {stage.max_days.with_noun("day", "days")}"
     :days_too_long(day) =>
       "{number(day.day_length)} h on {day.date}, limit {number(stage.max_day_length)}"
+    :records_end if climate.repeats() =>
+      "still short of {number(stage.degree_days)} degree days when the calendar ends"
     :records_end => "a full year of them would repeat"
     :too_little_light(mean) => "{number(mean)} of {number(stage.min_light)} mol/m² a day"
     :days_too_short(day) =>
       "{number(day.day_length)} h on {day.date}, needs {number(stage.min_day_length)}"
   }
 
-  "{stage.name}: {label(shortage)} ({figures})"
+  "{stage.name}: {label(climate, shortage)} ({figures})"
 }
 
-fn label(shortage: Shortage) -> Text {
+fn label(climate: Climate, shortage: Shortage) -> Text {
   match shortage {
     :killing_night(_) => "killing night"
     :killing_heat(_) => "killing heat"
     :too_little_warmth(_) => "too little warmth"
     :days_too_long(_) => "days too long"
-    :records_end => "the records end"
+    :records_end => if climate.repeats() { "never warm enough" } else { "the records end" }
     :too_little_light(_) => "too little light"
     :days_too_short(_) => "days too short"
   }

@@ -3,6 +3,7 @@ import ./greenhouse/climate { Day }
 import ./greenhouse/samples { leafing, mild_days, random_crop }
 
 test "each shortage is given with its own figures" {
+  climate = Climate.new(mild_days(1))
   day = Day { ..mild_days(1)[0], low: 0, high: 40 }
   cases: List<(Shortage, Text)> = [
     (:killing_night(day), "killing night (0 °C on 2026-01-01)"),
@@ -13,15 +14,16 @@ test "each shortage is given with its own figures" {
     (:too_little_light(1), "too little light (1 of 10 mol/m² a day); the lamp can't make it up"),
   ]
   for (shortage, words) in cases {
-    expect describe(leafing(), :ruled_out(shortage)) == "leafing: {words}"
+    expect describe(climate, leafing(), :ruled_out(shortage)) == "leafing: {words}"
   }
 }
 
 test "a shortage is set against the limit that it breaks, and no other" {
+  climate = Climate.new(mild_days(1))
   stage = Stage { ..leafing(), max_days: 7, min_light: 8, min_day_length: 9 }
-  expect explain(stage, :too_little_warmth(1)).ends_with("(1 of 50 degree days in 7 days)")
-  expect explain(stage, :too_little_light(1)).ends_with("(1 of 8 mol/m² a day)")
-  expect explain(stage, :days_too_short(mild_days(1)[0])).ends_with("needs 9)")
+  expect explain(climate, stage, :too_little_warmth(1)).ends_with("(1 of 50 degree days in 7 days)")
+  expect explain(climate, stage, :too_little_light(1)).ends_with("(1 of 8 mol/m² a day)")
+  expect explain(climate, stage, :days_too_short(mild_days(1)[0])).ends_with("needs 9)")
 }
 
 test "a day-by-day plan counts each stage's warmth from its own base temperature" {

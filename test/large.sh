@@ -25,4 +25,4 @@ cat > never.json <<'END'
 END
 cp "$examples/reykjavik.csv" .
 "$PROGRAM" reykjavik.csv never.json > out
-grep -qF 'not  2026-01-01 to 2026-12-31  germination: the records end' out
+grep -qF 'not  2026-01-01 to 2026-12-31  germination: never warm enough' out

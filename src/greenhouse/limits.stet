@@ -4,7 +4,8 @@ import ./crops { Stage }
 import ./growth { daily_warmth, total_warmth }
 import ./units { DegreeDays, Moles }
 
-// A case that holds a Day holds the first one to break the limit.
+// A case that holds a Day holds the first one to break the limit. Records that repeat only end with
+// the calendar, so for those `records_end` means that the stage never gets its warmth.
 pub type Shortage =
   | killing_night(Day)
   | killing_heat(Day)
