@@ -205,6 +205,18 @@ test "a stage that the repeated year never warms isn't blamed on the records" wi
   })
 }
 
+test "a dim stage is only said to be beyond what was tried, which is longer days" with scenarios {
+  // Run from dawn to dusk, the lamp would add 8.64 mol, which is enough.
+  with_tool(() => {
+    write_file("dim.csv", to_csv(mild_days(8).map(day => Day { ..day, light: 2 })))
+    expect run_command("dim.csv crops.json --weeks").stdout
+      .lines()[1]
+      .ends_with(
+        "too little light (2 of 10 mol/m² a day); lengthening days to 16 h can't make it up"
+      )
+  })
+}
+
 fn hundredths(cell: Str) -> Int { (Hours.read(cell) else panic("not a number")).units }
 
 // Sets a timer by the plan that --sow printed, and checks that the crop gets all that it needs.
