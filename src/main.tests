@@ -262,3 +262,40 @@ test "a gardener who follows a printed plan keeps every stage within its limits"
     expect lit_plans >= 20
   })
 }
+
+// Tries the lighting that a plan says isn't enough, on the plan's last stage, which it rules out.
+fn try_rejected_lighting(plan: Str, crop: Crop, lamp: Int) {
+  sections = plan.split_text("\n\n").list()
+  stage = crop.stages[sections.size - 3]
+  lines = sections[sections.size - 2].lines()
+  hours = lines[0].cut_text("; lengthening days to ").1 else panic("it doesn't say what was tried")
+  target = hundredths(hours.cut(' ').0)
+  expect target == stage.max_day_length.units
+
+  rows = lines[2..].map(line => line.words().list())
+  micromoles = rows.sum(row => {
+    hundredths(row[4]) * 10_000 + (target - hundredths(row[5])) * 36 * lamp
+  })
+
+  expect micromoles < stage.min_light.units * 10_000 * rows.size
+}
+
+test "a plan that's ruled out for light says what lighting fails, and it does" with scenarios {
+  with_tool(() => {
+    var rng = random.new(2), dim_plans = 0
+    for _ in 0..200 {
+      var records = random_records(edit rng)
+      records.truncate(70)
+      crop = random_crop(edit rng)
+      lamp = 1 + rng.below(100)
+      write_file("days.csv", to_csv(records))
+      write_file("crops.json", json.encode([crop]))
+      plan = run_command("days.csv crops.json --lamp {lamp} --sow {records[0].date}").stdout
+      if not plan.contains("can't make it up") { continue }
+      try_rejected_lighting(plan, crop, lamp)
+      dim_plans += 1
+    }
+
+    expect dim_plans >= 20
+  })
+}
