@@ -21,7 +21,8 @@ SPEC.md leaves these open. Each is followed by what the program does today.
 3. Each growing day belongs to exactly one stage.
 4. Suggested lighting never exceeds the crop's maximum day length.
 5. If I run the lamps as suggested, the sowing passes.
-6. A sowing date is only ruled out by a shortage that it really meets, and that my lamp can't mend.
+6. A sowing date is only ruled out by a shortage that it really meets, and that lengthening its
+   days with my lamp can't mend.
 7. Every weekly sowing is tried, and no sowing window includes one that's ruled out.
 
 ## Other rules

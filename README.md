@@ -71,8 +71,9 @@ For every climate, crop and lamp, in the answers that the library returns:
   shorter quarter of an hour would be enough. A stage's total is the sum of its days' lamp hours,
   and a sowing's is the sum of its stages'.
 - A stage really meets the shortage that's named, with the figure that's given, and has none that
-  comes before it in NOTES.md's order. If it's ruled out for light, no timetable for the lamp that
-  keeps within the maximum day length would do. Short days never rule it out.
+  comes before it in NOTES.md's order. Short days never rule it out.
+- If a stage is ruled out for light, no lamp hours before dawn or after dusk would do, within its
+  maximum day length. Running the lamp in daylight isn't considered, and might save the sowing.
 - Every weekly sowing is tried, and a crop's verdict is its best sowing's. The windows hold exactly
   the sowings that pass, in order, and two that touch have different verdicts.
 - Records are accepted exactly when there's at least one, no date is missing or repeated, and no

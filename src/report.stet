@@ -116,8 +116,9 @@ fn describe(climate: Climate, stage: Stage, outcome: Outcome) -> Text {
     :needs_lamps(shortage, lighting) => explain(climate, stage, shortage)
       + "; lengthen days to {number(lighting.day_length)} h"
       + " with {number(lighting.total_hours)} lamp hours"
+    :ruled_out(shortage) if shortage is :too_little_light(_) => explain(climate, stage, shortage)
+      + "; lengthening days to {number(stage.max_day_length)} h can't make it up"
     :ruled_out(shortage) => explain(climate, stage, shortage)
-      + if shortage is :too_little_light(_) { "; the lamp can't make it up" } else { "" }
   }
 }
 

@@ -11,7 +11,10 @@ test "each shortage is given with its own figures" {
     (:too_little_warmth(49.995), "too little warmth (49.995 of 50 degree days in 10 days)"),
     (:days_too_long(Day { ..day, day_length: 21 }), "days too long (21 h on 2026-01-01, limit 16)"),
     (:days_too_short(Day { ..day, day_length: 4 }), "days too short (4 h on 2026-01-01, needs 10)"),
-    (:too_little_light(1), "too little light (1 of 10 mol/m² a day); the lamp can't make it up"),
+    (
+      :too_little_light(1),
+      "too little light (1 of 10 mol/m² a day); lengthening days to 16 h can't make it up",
+    ),
   ]
   for (shortage, words) in cases {
     expect describe(climate, leafing(), :ruled_out(shortage)) == "leafing: {words}"

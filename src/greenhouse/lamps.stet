@@ -87,7 +87,8 @@ fn try_lighting(stage: Stage, days: [Day], lamp: Lamp, target: DayLength) -> Lig
   Lighting { day_length: target, total_hours: Hours.units(hours) }
 }
 
-// When there's no suggestion, no other timetable would do, even with different hours on each day.
+// When there's no suggestion, no other timetable outside daylight would do, even with different
+// hours on each day.
 pub proof fn no_timetable_is_overlooked(
   stage: Stage,
   days: [Day],

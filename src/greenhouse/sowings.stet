@@ -67,7 +67,7 @@ pub spec fn is_justified(outcome: Outcome, stage: Stage, days: [Day], lamp: Lamp
   }
 }
 
-// Whether the lamp can't mend this shortage, whatever else is wrong with the days.
+// Whether lengthening the days can't mend this shortage, whatever else is wrong with them.
 pub spec fn is_beyond_the_lamp(shortage: Shortage, stage: Stage, days: [Day], lamp: Lamp) -> Bool {
   match shortage {
     :days_too_short(_) => false
