@@ -90,12 +90,15 @@ fn judge(stage: Stage, days: [Day], lamp: Lamp) -> Outcome {
   :needs_lamps(shortage, lighting)
 }
 
-// The stage takes no more days than it's allowed or needs, only blames the records if they do end,
-// and has the outcome that its days call for.
+// The stage runs until it has its warmth, or its time or the records run out, and no longer. It
+// only blames the records if they do end, and has the outcome that its days call for.
 pub spec fn is_sound(run: StageRun, climate: Climate, stage: Stage, lamp: Lamp) -> Bool {
   run.start <= run.end <= climate.horizon()
     and run.end - run.start <= stage.max_days
     and growth.warmth_between(climate, stage, run.start, run.end - 1) < stage.degree_days.units
+    and (growth.warmth_between(climate, stage, run.start, run.end) >= stage.degree_days.units
+      or run.end - run.start == stage.max_days
+      or run.end == climate.horizon())
     and (run.outcome is not :ruled_out(:records_end) or run.end == climate.horizon())
     and is_justified(run.outcome, stage, climate.days(run.start, run.end), lamp)
 }
