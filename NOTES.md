@@ -3,17 +3,28 @@
 ## Open questions
 SPEC.md leaves these open. Each is followed by what the program does today.
 
+- **May lamps run in daylight?** Every lamp hour is counted as lengthening the day, so a suggestion
+  is safe whenever the lamp is switched on. That rules out sowings that a lamp could save: in
+  examples/, all five weeks of spinach that lack light would pass with the lamp on by day too.
+- **Should a window vouch for the dates between its weeks?** Only the weekly dates are tried. If a
+  tender stage is shorter than a week, a frost can miss two neighboring sowings and kill one made
+  between them, inside the printed range. Trying every date would close that. `--sow` checks any one.
+- **Is a crop "unsuitable" when the records are too short to tell?** Yes. A sowing that outlasts less
+  than a year of records doesn't pass, and their end is named as the reason. So the sample's first
+  199 days call the tomato unsuitable, though its whole year doesn't. That could be a fourth verdict.
 - **What is "marginal"?** A crop that no weekly sowing brings to harvest by daylight alone, but that
   at least one does with lamps. One sowing that passes unaided makes a crop suitable, however
   narrowly it passes, and in whichever of the recorded years.
 - **May light be averaged?** Yes, over one stage and never across two, since a plant rides out a
-  dull day. Killing cold, killing heat and day length are tested on every single day.
-- **May lamps run in daylight?** Every lamp hour is counted as lengthening the day, so a suggestion
-  is safe whenever the lamp is switched on. Lamps at noon could save some sowings that are ruled out.
+  dull day. So a month of darkness passes too, if the rest of the stage is bright enough. Killing
+  cold, killing heat and day length are tested on every single day.
 - **Has a crop one maximum day length?** Each stage has its own, which is 24 hours if it's left out.
 - **What happens after the last record?** If the records cover a year or more, their last year
-  repeats, so that an autumn sowing meets a winter. If not, a sowing that outlasts them doesn't
-  pass, and the end of the records is named as the reason.
+  repeats, so that an autumn sowing meets a winter. An earlier, harder winter doesn't.
+- **Should `max_days` have a ceiling?** It has none. A stage that never gets its warmth is followed
+  for all of those days, so 9,999,999 takes about 7 seconds for each year of records. 9,999 is quick.
+- **Should odd readings be refused?** Only those outside README.md's ranges are. A logger's 99.9 for
+  "no reading" counts as real warmth or light, and so may degrees Fahrenheit.
 
 ## Rules that must always hold
 1. A sowing passes only when every stage meets its own limits.

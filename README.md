@@ -18,6 +18,8 @@ Among the lines that this prints:
       not  2026-09-17 to 2026-10-15  leafing: too little light
       not  2026-10-22 to 2026-12-03  leafing: too little warmth
 
+A range stands for every seventh day in it. To sow on a date in between, check it with `--sow`.
+
 | Add | To |
 |-|-|
 | `--weeks` | list every weekly sowing, with the figures behind its verdict |
@@ -75,7 +77,7 @@ For every climate, crop and lamp, in the answers that the library returns:
 - If a stage is ruled out for light, no lamp hours before dawn or after dusk would do, within its
   maximum day length. Running the lamp in daylight isn't considered, and might save the sowing.
 - Every weekly sowing is tried, and a crop's verdict is its best sowing's. The windows hold exactly
-  the sowings that pass, in order, and two that touch have different verdicts.
+  the weekly sowings that pass, in order, and two that touch have different verdicts.
 - Records are accepted exactly when there's at least one, no date is missing or repeated, and no
   low is above its high. None is lost or changed.
 - Records repeat exactly when they cover a year. Each day of their last year then comes round in
@@ -87,8 +89,8 @@ don't rule out a panic, or running out of memory.
 
 **Only tested:** reading and rounding the files, the limits that a crop gets by default, which fault
 in the records is named, that the day named in a shortage is the first to break the limit, and the
-whole command: its options, and all that it prints, such as a window's range of lamp hours. One test
-follows the printed `--sow` plans for random greenhouses, and checks them against the crops' limits.
+whole command: its options, and all that it prints, such as a window's range of lamp hours. Two tests
+follow the printed `--sow` plans for random greenhouses, and check them against the crops' limits.
 The library is also compared with a plain day-by-day model on random climates and crops.
 
 **Checked at run time:** the ranges of the inputs, the day numbers that a caller of the library
