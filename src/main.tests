@@ -53,6 +53,33 @@ test "the summary has the verdict, the windows and what rules out the rest" with
   })
 }
 
+// Days from May 1 with a mean of 10 °C, and 10 mol of light in 16 hours.
+fn may_days() -> List<Day> {
+  mild_days(16, from: "2026-05-01")
+    .map(day => Day { ..day, low: 5, high: 15, light: 10, day_length: 16 })
+}
+
+// Two of those days complete it.
+const bean_json = `[{"name": "Bean", "stages": [{"name": "sprouting", "base_temperature": 0,`
+  + ` "degree_days": 20, "max_days": 10, "killing_cold": 0, "min_light": 8}]}]`
+
+test "a frost between two weekly sowings splits their window, and is named" with scenarios {
+  var days = may_days()
+  (days[3].low, days[3].high) = (-1, 21)
+  expected = """
+    Bean: suitable
+      sow  2026-05-01                harvest 2026-05-02
+      sow  2026-05-08 to 2026-05-15  harvest 2026-05-09 to 2026-05-16
+      not  2026-05-03                sprouting: killing night
+      not  2026-05-04                sprouting: killing night
+    """
+  with_tool(() => {
+    write_file("may.csv", to_csv(days))
+    write_file("bean.json", bean_json)
+    expect run_command("may.csv bean.json") == printed(expected)
+  })
+}
+
 test "a weaker lamp saves fewer sowings" with scenarios {
   with_tool(() => {
     output = run_command("days.csv crops.json --lamp 50").stdout
