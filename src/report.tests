@@ -1,6 +1,6 @@
 import random
 import ./greenhouse/climate { Day }
-import ./greenhouse/samples { leafing, mild_days, random_crop }
+import ./greenhouse/samples { date, leafing, mild_days, random_crop, random_records }
 
 test "each shortage is given with its own figures" {
   climate = Climate.new(mild_days(1))
@@ -84,6 +84,35 @@ test "ruled-out weeks only share a line if they're neighbors, with the same stag
     "  not  2026-01-29                flowering: killing night",
     "  not  2026-02-05                flowering: killing heat",
   ]
+}
+
+// Sows on every date of a summary's windows, and returns how many of those aren't weekly ones.
+fn sow_throughout_windows(seed: u32) -> Int {
+  var rng = random.new(seed), in_between = 0
+  climate = Climate.new(random_records(edit rng))
+  crop = random_crop(edit rng)
+  lamp = 25 * (1 + rng.below(40))
+  for line in summary(climate, crop, assessments.assess(climate, crop, lamp)).lines() {
+    words = line.words().list()
+    if words[0] != "sow" { continue }
+    last = if words[2] == "to" { words[3] } else { words[1] }
+    for sown in date(words[1]).through(date(last)) {
+      start = climate.find(sown) else panic("a window goes beyond the records")
+      verdict = sowings.sow(climate, crop, lamp, start).verdict()
+      expect verdict == :suitable or (verdict == :marginal and line.ends_with("lamp hours"))
+      if start % 7 != 0 { in_between += 1 }
+    }
+  }
+
+  in_between
+}
+
+test "every date in a printed window passes, and without lamps if it names none" (seed: u32) {
+  _ = sow_throughout_windows(seed)
+}
+
+test "the random greenhouses have windows of more than one date" {
+  expect List.filled_by(100, seed => sow_throughout_windows(u32(seed))).sum() >= 200
 }
 
 test "a report blames the records only if there's less than a year of them" (seed: u32) {

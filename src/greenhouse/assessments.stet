@@ -65,3 +65,23 @@ pub fn Assessment.windows(self) -> List<Window> {
 
   windows
 }
+
+// A gardener reads a window as a range of dates. A sowing on any of them passes, and needs no lamps
+// unless the window is marginal.
+pub proof fn every_date_in_a_window_passes(
+  climate: Climate,
+  crop: Crop,
+  lamp: Lamp,
+  window: Window,
+  number: Size,
+) {
+  require number < climate.records.size
+  require assess(climate, crop, lamp).windows().has(window)
+
+  spec weeks = assess(climate, crop, lamp).weeks
+  spec verdict = sow(climate, crop, lamp, number).verdict()
+
+  claim if weeks[window.start].start <= number <= weeks[window.end - 1].start {
+    verdict == :suitable or (verdict == :marginal and window.verdict == :marginal)
+  }
+}
