@@ -6,9 +6,6 @@ SPEC.md leaves these open. Each is followed by what the program does today.
 - **May lamps run in daylight?** Every lamp hour is counted as lengthening the day, so a suggestion
   is safe whenever the lamp is switched on. That rules out sowings that a lamp could save: in
   examples/, all five weeks of spinach that lack light would pass with the lamp on by day too.
-- **Should a window vouch for the dates between its weeks?** Only the weekly dates are tried. If a
-  tender stage is shorter than a week, a frost can miss two neighboring sowings and kill one made
-  between them, inside the printed range. Trying every date would close that. `--sow` checks any one.
 - **Is a crop "unsuitable" when the records are too short to tell?** Yes. A sowing that outlasts less
   than a year of records doesn't pass, and their end is named as the reason. So the sample's first
   199 days call the tomato unsuitable, though its whole year doesn't. That could be a fourth verdict.
@@ -35,6 +32,7 @@ SPEC.md leaves these open. Each is followed by what the program does today.
 6. A sowing date is only ruled out by a shortage that it really meets, and that lengthening its
    days with my lamp can't mend.
 7. Every weekly sowing is tried, and no sowing window includes one that's ruled out.
+8. Every date in a printed sowing window passes, and without lamps if the window names none.
 
 ## Other rules
 - A reading is rounded to the nearest hundredth, and a tie to the even one. A crop's limit that has
@@ -44,6 +42,9 @@ SPEC.md leaves these open. Each is followed by what the program does today.
   and the next starts the day after, from nothing: spare warmth isn't carried over.
 - Weekly sowings start on the first recorded day, and stop at the last one. A window that spans the
   end of the records and their start shows as two.
+- Two neighboring weekly sowings with the same passing verdict share a window only if each of the six
+  dates between them does at least as well. Each of those dates that's ruled out has a `not` line of
+  its own, in date order among the others. One that only needs lamps splits the window, with no line.
 - A sowing is ruled out by its first stage that lamps can't save. Of that stage's shortages, the
   first of these is named: killing night, killing heat, too little warmth, days too long, the end of
   the records, too little light, days too short.

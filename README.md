@@ -18,7 +18,9 @@ Among the lines that this prints:
       not  2026-09-17 to 2026-10-15  leafing: too little light
       not  2026-10-22 to 2026-12-03  leafing: too little warmth
 
-A range stands for every seventh day in it. To sow on a date in between, check it with `--sow`.
+Every date in a `sow` range passes, and without lamps if the line names none. Harvest dates, lamp
+hours, `not` ranges, a crop's verdict and `--weeks` come from the weekly sowings alone, so a date in
+between may need more lamp hours. `--sow` gives any date's own plan.
 
 | Add | To |
 |-|-|
@@ -53,7 +55,8 @@ have these fields. Temperatures, light and hours take up to two decimal places.
 ## The library
 
 It's in src/greenhouse/, and does no input or output. `assessments.assess(climate, crop, lamp)`
-returns every weekly sowing, with `verdict()` and `windows()`, and `sowings.sow` follows just one.
+returns every weekly sowing, with `verdict()`, `windows()`, and the `setbacks` between weeks that
+split a window. `assessments.sow_weekly` returns just the weeks, and `sowings.sow` follows one date.
 examples/demo.stet is a short program to start from:
 
     stet build examples/demo.stet -o tmp/demo
@@ -76,8 +79,11 @@ For every climate, crop and lamp, in the answers that the library returns:
   comes before it in NOTES.md's order. Short days never rule it out.
 - If a stage is ruled out for light, no lamp hours before dawn or after dusk would do, within its
   maximum day length. Running the lamp in daylight isn't considered, and might save the sowing.
-- Every weekly sowing is tried, and a crop's verdict is its best sowing's. The windows hold exactly
-  the weekly sowings that pass, in order, and two that touch have different verdicts.
+- Every weekly sowing is tried, and a crop's verdict is the best of theirs. The windows hold exactly
+  the weekly sowings that pass, in order.
+- Every date from a window's first sowing to its last passes, and without lamps if the window is
+  suitable. Neighboring weeks with the same verdict are only split by a date that does worse, and
+  every such date is among the setbacks.
 - Records are accepted exactly when there's at least one, no date is missing or repeated, and no
   low is above its high. None is lost or changed.
 - Records repeat exactly when they cover a year. Each day of their last year then comes round in

@@ -4,7 +4,7 @@ import io
 import system
 import time { Date }
 import unicode
-import ./greenhouse/assessments { assess }
+import ./greenhouse/assessments { assess, sow_weekly }
 import ./greenhouse/climate { Climate }
 import ./greenhouse/crops { Crop }
 import ./greenhouse/lamps { Lamp }
@@ -51,9 +51,11 @@ fn report_on(climate: Climate, crop: Crop, options: Options) -> Text {
     return report.daily(climate, crop, sow(climate, crop, options.lamp, start))
   }
 
-  assessment = assess(climate, crop, options.lamp)
-  if options.weeks { return report.weekly(climate, crop, assessment) }
-  report.summary(climate, crop, assessment)
+  if options.weeks {
+    return report.weekly(climate, crop, sow_weekly(climate, crop, options.lamp))
+  }
+
+  report.summary(climate, crop, assess(climate, crop, options.lamp))
 }
 
 fn run(options: Options) -> Text {

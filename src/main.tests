@@ -80,6 +80,21 @@ test "a frost between two weekly sowings splits their window, and is named" with
   })
 }
 
+test "a date that needs lamps splits a window that names none, but isn't ruled out" with scenarios {
+  var days = may_days()
+  days[3].light = 4
+  expected = """
+    Bean: suitable
+      sow  2026-05-01                harvest 2026-05-02
+      sow  2026-05-08 to 2026-05-15  harvest 2026-05-09 to 2026-05-16
+    """
+  with_tool(() => {
+    write_file("may.csv", to_csv(days))
+    write_file("bean.json", bean_json)
+    expect run_command("may.csv bean.json") == printed(expected)
+  })
+}
+
 test "a weaker lamp saves fewer sowings" with scenarios {
   with_tool(() => {
     output = run_command("days.csv crops.json --lamp 50").stdout

@@ -1,7 +1,7 @@
 // Puts the library's answers into words for a gardener.
 import printf
 import unicode
-import ./greenhouse/assessments { Assessment }
+import ./greenhouse/assessments { Assessment, best_verdict }
 import ./greenhouse/climate { Climate }
 import ./greenhouse/crops { Crop, Stage }
 import ./greenhouse/growth { daily_warmth }
@@ -16,9 +16,12 @@ pub fn summary(climate: Climate, crop: Crop, assessment: Assessment) -> Text {
     window_row(climate, assessment.weeks[window.start..window.end], window.verdict)
   })
 
-  alike = assessment.weeks.chunks_by(sowing => cause(climate, crop, sowing))
-  ruled_out = alike.filter_map(weeks => {
-    row: List<Text> = ["not", sowing_dates(climate, weeks), try cause(climate, crop, weeks[0])]
+  // Neighboring weeks can share a line, but a date between two weeks has its own.
+  var groups = assessment.weeks.chunks_by(sowing => cause(climate, crop, sowing))
+  for setbacks in assessment.setbacks { groups.append(setbacks.chunks(1).list()) }
+  groups.sort_by(group => group[0].start)
+  ruled_out = groups.filter_map(group => {
+    row: List<Text> = ["not", sowing_dates(climate, group), try cause(climate, crop, group[0])]
     row
   })
 
@@ -44,9 +47,9 @@ fn cause(climate: Climate, crop: Crop, sowing: Sowing) -> Text? {
 }
 
 // Every weekly sowing, with the figures behind its verdict.
-pub fn weekly(climate: Climate, crop: Crop, assessment: Assessment) -> Text {
+pub fn weekly(climate: Climate, crop: Crop, weeks: [Sowing]) -> Text {
   var rows = List<List<Text>>()
-  for sowing in assessment.weeks {
+  for sowing in weeks {
     var lines = List<Text>()
     if sowing.harvest_day() is some(day) { lines.push("harvest {climate.day(day).date}") }
     for at, run in sowing.runs {
@@ -63,7 +66,7 @@ pub fn weekly(climate: Climate, crop: Crop, assessment: Assessment) -> Text {
     for line in lines[1..] { rows.push(["", "", line]) }
   }
 
-  heading(crop, assessment.verdict()) + indented_table(rows)
+  heading(crop, best_verdict(weeks)) + indented_table(rows)
 }
 
 // One sowing, with a line for each growing day.

@@ -45,7 +45,7 @@ test "the weekly list suggests no lamps for a sowing that a later stage rules ou
     stages: [leafing(), Stage { ..leafing(), name: "flowering", killing_cold: 10 }],
   }
 
-  expect weekly(climate, crop, assessments.assess(climate, crop, 200)).lines() == [
+  expect weekly(climate, crop, assessments.sow_weekly(climate, crop, 200)).lines() == [
     "Basil: unsuitable",
     "  2026-01-01  unsuitable  flowering: killing night (10 °C on 2026-01-06)",
   ]
@@ -83,6 +83,26 @@ test "ruled-out weeks only share a line if they're neighbors, with the same stag
     "  not  2026-01-22                leafing: killing night",
     "  not  2026-01-29                flowering: killing night",
     "  not  2026-02-05                flowering: killing heat",
+  ]
+}
+
+test "a date between two weeks has its own line, in date order among those of the weeks" {
+  // A sowing takes one day. The frost of January 3 is next to a week that's ruled out already.
+  var days = mild_days(36)
+  for number in [0, 2, 8, 13, 21, 34] { days[number].low = -1 }
+  climate = Climate.new(days)
+  crop = Crop { name: "Cress", stages: [Stage { ..leafing(), degree_days: 1 }] }
+  expect summary(climate, crop, assessments.assess(climate, crop, 250)).lines() == [
+    "Cress: suitable",
+    "  sow  2026-01-08  harvest 2026-01-08",
+    "  sow  2026-01-15  harvest 2026-01-15",
+    "  sow  2026-01-29  harvest 2026-01-29",
+    "  sow  2026-02-05  harvest 2026-02-05",
+    "  not  2026-01-01  leafing: killing night",
+    "  not  2026-01-09  leafing: killing night",
+    "  not  2026-01-14  leafing: killing night",
+    "  not  2026-01-22  leafing: killing night",
+    "  not  2026-02-04  leafing: killing night",
   ]
 }
 
@@ -131,7 +151,7 @@ test "a report blames the records only if there's less than a year of them" (see
   last = assessment.weeks[assessment.weeks.size - 1]
   for text in [
     summary(climate, crop, assessment),
-    weekly(climate, crop, assessment),
+    weekly(climate, crop, assessment.weeks),
     daily(climate, crop, last),
   ] {
     // Nothing in these mild days can stop a sowing, except running out of them.
@@ -145,7 +165,7 @@ test "a name can't forge a line of a report, or send the terminal a command" {
   crop = Crop { name, stages: [Stage { ..leafing(), name }] }
   assessment = assessments.assess(climate, crop, 200)
   text = summary(climate, crop, assessment)
-    + weekly(climate, crop, assessment)
+    + weekly(climate, crop, assessment.weeks)
     + daily(climate, crop, assessment.weeks[0])
   expect not text.contains("\n  sow") and not text.contains("\u{1b}")
 }

@@ -1,9 +1,16 @@
 import ./climate { Day }
 import ./samples { leafing, mild_days }
+import ./units
 
 // The crop takes five days, so each sowing meets only its own week.
 fn assess_cress(take days: List<Day>) -> Assessment {
   assess(Climate.new(days), Crop { name: "Cress", stages: [leafing()] }, 250)
+}
+
+table light_for(verdict: Verdict) -> units.DailyLight {
+  :suitable   => 12
+  :marginal   => 9
+  :unsuitable => 1
 }
 
 test "there's a sowing on every seventh recorded day" {
@@ -28,13 +35,7 @@ test "a frost splits a window, and so does a need for lamps" {
 test "any five weeks fall into the fewest windows that hold just those that pass" {
   verdicts = List.filled_by(5, _ => each(Verdict.all))
   var days = mild_days(35)
-  for number, edit day in days {
-    day.light = match verdicts[number / 7] {
-      :suitable => 12
-      :marginal => 9
-      :unsuitable => 1
-    }
-  }
+  for number, edit day in days { day.light = light_for(verdicts[number / 7]) }
 
   var expected = List<Window>(), start = 0
   for alike in verdicts.chunks_by(verdict => verdict) {
@@ -48,6 +49,20 @@ test "any five weeks fall into the fewest windows that hold just those that pass
   assessment = assess_cress(days)
   expect assessment.windows() == expected
   expect assessment.verdict() == verdicts.min_by(verdict => Int(verdict))
+}
+
+test "two weeks share a window only if each date between them does at least as well" {
+  (weekly, between, odd_day) =
+    (each(Verdict.suitable, Verdict.marginal), each(Verdict.all), each(1..7))
+  var days = mild_days(8).map(day => Day { ..day, light: light_for(weekly) })
+  days[odd_day].light = light_for(between)
+  crop = Crop { name: "Cress", stages: [crops.Stage { ..leafing(), degree_days: 1 }] }
+  assessment = assess(Climate.new(days), crop, 250)
+  is_split = Int(between) > Int(weekly)
+  expect assessment.windows().map(window => (window.start, window.end))
+    == if is_split { [(0, 1), (1, 2)] } else { [(0, 2)] }
+  expect assessment.setbacks[1].map(sowing => sowing.start) == if is_split { [odd_day] } else { [] }
+  expect assessment.verdict() == weekly
 }
 
 test "a crop is marginal if it always needs lamps, and unsuitable if they're never enough" {

@@ -80,6 +80,31 @@ fn model_totals(entries: [Entry]) -> (Verdict, Size?, Int) {
   (if hundredths > 0 { :marginal } else { :suitable }, entries[entries.size - 1].1 - 1, hundredths)
 }
 
+// Each window's first and last day, and the days between two weeks that split one.
+fn model_windows(records: [Day], crop: Crop, lamp: Int) -> (List<(Int, Int, Verdict)>, List<Int>) {
+  verdicts = List.filled_by(records.size, sown => {
+    model_totals(model_sowing(records, crop, lamp, sown)).0
+  })
+
+  var windows = List<(Int, Int, Verdict)>(), splits = List<Int>()
+  for sown in 0..records.size by 7 {
+    verdict = verdicts[sown]
+    if verdict == :unsuitable { continue }
+    var first = sown
+    if sown > 0 and verdicts[sown - 7] == verdict {
+      worse = List
+        .filled_by(6, offset => sown - 6 + offset)
+        .filter(day => Int(verdicts[day]) > Int(verdict))
+      if worse.is_empty() { first = (windows.pop() else panic("last week passed")).0 }
+      splits.extend(worse)
+    }
+
+    windows.push((first, sown, verdict))
+  }
+
+  (windows, splits)
+}
+
 fn describe(outcome: Outcome) -> Text {
   match outcome {
     :met => "met"
@@ -100,7 +125,8 @@ fn compare_with_model(seed: u32) -> Set<Text> {
   records = random_records(edit rng)
   crop = random_crop(edit rng)
   lamp = 25 * (1 + rng.below(10))
-  weeks = assess(Climate.new(records), crop, lamp).weeks
+  assessment = assess(Climate.new(records), crop, lamp)
+  weeks = assessment.weeks
   actual = weeks.map(sowing => {
     sowing.runs.map(run => (Int(run.start), Int(run.end), describe(run.outcome)))
   })
@@ -110,6 +136,12 @@ fn compare_with_model(seed: u32) -> Set<Text> {
   expect actual == expected
   expect weeks.map(sowing => (sowing.verdict(), sowing.harvest_day(), sowing.lamp_hours().units))
     == expected.map(entries => model_totals(entries))
+
+  windows =
+    assessment.windows().map(window => (7 * window.start, 7 * window.end - 7, window.verdict))
+  splits = assessment.setbacks.flat_map(setbacks => setbacks.map(sowing => Int(sowing.start)))
+  expect (windows, splits) == model_windows(records, crop, lamp)
+
   for entries in expected {
     for (_, _, outcome) in entries { kinds.add(outcome.cut(' ').0) }
   }
