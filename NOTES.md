@@ -1,40 +1,32 @@
 # Notes
 
 ## Open questions
-SPEC.md leaves these open. Each is followed by what the program does today.
-
-- **May lamps run in daylight?** Every lamp hour is counted as lengthening the day, so a suggestion
-  is safe whenever the lamp is switched on. That rules out sowings that a lamp could save: in
-  examples/, all five weeks of spinach that lack light would pass with the lamp on by day too.
-- **Is a crop "unsuitable" when the records are too short to tell?** Yes. A sowing that outlasts less
-  than a year of records doesn't pass, and their end is named as the reason. So the sample's first
-  199 days call the tomato unsuitable, though its whole year doesn't. That could be a fourth verdict.
-- **What is "marginal"?** A crop that no weekly sowing brings to harvest by daylight alone, but that
-  at least one does with lamps. One sowing that passes unaided makes a crop suitable, however
-  narrowly it passes, and in whichever of the recorded years.
-- **May light be averaged?** Yes, over one stage and never across two, since a plant rides out a
-  dull day. So a month of darkness passes too, if the rest of the stage is bright enough. Killing
-  cold, killing heat and day length are tested on every single day.
-- **Has a crop one maximum day length?** Each stage has its own, which is 24 hours if it's left out.
-- **What happens after the last record?** If the records cover a year or more, their last year
-  repeats, so that an autumn sowing meets a winter. An earlier, harder winter doesn't.
-- **Should `max_days` have a ceiling?** It has none. A stage that never gets its warmth is followed
-  for all of those days, so 9,999,999 takes about 7 seconds for each year of records. 9,999 is quick.
-- **Should odd readings be refused?** Only those outside README.md's ranges are. A logger's 99.9 for
-  "no reading" counts as real warmth or light, and so may degrees Fahrenheit.
+There are none.
 
 ## Rules that must always hold
 1. A sowing passes only when every stage meets its own limits.
 2. One killing night is never averaged away, and no lamp makes up for it.
 3. Each growing day belongs to exactly one stage.
 4. Suggested lighting never exceeds the crop's maximum day length.
-5. If I run the lamps as suggested, the sowing passes.
-6. A sowing date is only ruled out by a shortage that it really meets, and that lengthening its
-   days with my lamp can't mend.
+5. If I run the lamps as suggested, the sowing passes, and no day is longer than its stage's maximum.
+6. A sowing date is only ruled out by a shortage that it really meets, and that my lamp can't mend.
+   It's ruled out for light only if no use of my lamp, by day or by night, within the stage's maximum
+   day length would save it.
 7. Every weekly sowing is tried, and no sowing window includes one that's ruled out.
 8. Every date in a printed sowing window passes, and without lamps if the window names none.
 
 ## Other rules
+- A crop is marginal if no weekly sowing reaches harvest by daylight alone, but one does with lamps.
+  One that passes unaided makes it suitable, however narrowly, and in whichever recorded year.
+- With less than a year of records, a sowing that outlasts them doesn't pass. The summary and
+  `--weeks` then head an unsuitable crop "unsuitable so far (less than a year of records)", whatever
+  ruled it out. That isn't a fourth verdict: each sowing, and `--sow`, still say "unsuitable".
+- Light is a mean over one stage, and never across two, so a dark month passes if the rest of the
+  stage is bright enough. Killing cold, killing heat and day length are tested on every single day.
+- Each stage has its own maximum day length, which is 24 hours if it's left out.
+- `max_days` is at most 9,999. A larger one is bad input, and the message names the field.
+- Any reading within README.md's ranges is taken as real, even a logger's 99.9 for "no reading", or
+  degrees Fahrenheit.
 - A reading is rounded to the nearest hundredth, and a tie to the even one. A crop's limit that has
   too many decimal places is refused.
 - A day's warmth is the mean of its low and high, less the stage's base temperature, and at least 0.
@@ -51,6 +43,11 @@ SPEC.md leaves these open. Each is followed by what the program does today.
 - Lamps add light and day length, but no warmth. Shading and heating are never suggested.
 - Lamps lengthen all the days of a stage to one length: the shortest whole quarter of an hour that
   is enough, or the stage's maximum if that comes first.
+- Only if the maximum isn't enough does the lamp also run in daylight, for the shortest whole quarter
+  of an hour that is. That figure is the same on every day of the stage, but a day with less daylight
+  gets just what it has. These hours add no day length. Every total of lamp hours counts both kinds.
+- If the records cover a year or more, their last year repeats after them, so that an autumn sowing
+  meets a winter. An earlier, harder winter doesn't repeat.
 - A repeated year keeps all of its 365 or 366 days, so each leap day can shift it by a day against
   the calendar. It repeats until the calendar ends, on 9999-12-31. A stage that's still unfinished
   then is "never warm enough", which takes the place of the end of the records.
