@@ -46,7 +46,7 @@ have these fields. Temperatures, light and hours take up to two decimal places.
 | `name` | such as "flowering" |
 | `base_temperature` | only a daily mean above this adds warmth |
 | `degree_days` | the warmth that completes the stage |
-| `max_days` | a stage that would take longer has too little warmth |
+| `max_days` | from 1 to 9,999: a stage that would take longer has too little warmth |
 | `killing_cold` | one low at or below this kills the crop |
 | `killing_heat` (optional) | so does one high at or above this |
 | `min_light` (optional) | mol/m² a day, as a mean over the stage |

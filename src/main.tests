@@ -234,9 +234,35 @@ test "a December sowing meets January's frost, and the report says that the year
   })
 }
 
+test "max_days may be 9,999, and no more" with scenarios {
+  melon = `[{"name": "Melon", "stages": [{"name": "germination", "base_temperature": 20,`
+    + ` "degree_days": 30, "max_days": 9999, "killing_cold": 0}]}]`
+  expected = """
+    Melon: unsuitable
+      not  2026-01-01 to 2026-12-31  germination: too little warmth
+
+    Lamp hours are for a lamp of 200 µmol/m²/s.
+    Days after 2026-12-31 repeat the last recorded year.
+    """
+  with_tool(() => {
+    write_file("year.csv", to_csv(mild_days(365)))
+    write_file("melon.json", melon)
+    expect run_command("year.csv melon.json") == CommandResult { stdout: "{expected}\n" }
+    for (max_days, rule) in [
+      (10_000, "at most 9,999"),
+      (Int.max_value(), "at most 9,999"),
+      (0, "more than 0"),
+    ] {
+      write_file("melon.json", melon.replace("9999", "{max_days}"))
+      expect run_command("year.csv melon.json")
+        == refused(`melon.json: "[0].stages[0].max_days": must be ` + rule)
+    }
+  })
+}
+
 test "a stage that the repeated year never warms isn't blamed on the records" with scenarios {
   // The year only has to repeat once before the calendar ends.
-  stage = Stage { ..leafing(), base_temperature: 15, max_days: 9_999_999 }
+  stage = Stage { ..leafing(), base_temperature: 15, max_days: 9_999 }
   with_tool(() => {
     write_file("year.csv", to_csv(mild_days(365, from: "9998-01-01")))
     write_file("cacao.json", json.encode([Crop { name: "Cacao", stages: [stage] }]))

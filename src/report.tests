@@ -136,14 +136,14 @@ test "the random greenhouses have windows of more than one date" {
 }
 
 test "a report blames the records only if there's less than a year of them" (seed: u32) {
-  // These are near the calendar's end, so a stage with no time limit soon reaches it.
+  // These are near the calendar's end, so a stage with the longest time limit reaches it.
   (count, from) = (each(1, 364, 365, 366), each("9997-01-01", "9998-12-31"))
   climate = Climate.new(mild_days(count, from))
   var rng = random.new(seed)
   var crop = random_crop(edit rng)
   for edit stage in crop.stages {
     stage.min_light = 0
-    stage.max_days = Int.max_value()
+    stage.max_days = 9_999
     if rng.below(2) == 0 { stage.base_temperature = 15 }
   }
 

@@ -1,5 +1,5 @@
 #!/bin/sh
-# Runs the built program, $PROGRAM, on a century of records, and on a stage that never ends.
+# Runs the built program, $PROGRAM, on a century of records, and on a stage of the most days allowed.
 set -eu
 
 examples=$(dirname "$0")/../examples
@@ -21,8 +21,7 @@ test "$(grep -c '^  [0-9]' out)" = 15654
 
 cat > never.json <<'END'
 [{"name": "Cacao", "stages": [{"name": "germination", "base_temperature": 50, "degree_days": 1,
-  "max_days": 9223372036854775807, "killing_cold": -50}]}]
+  "max_days": 9999, "killing_cold": -50}]}]
 END
-cp "$examples/reykjavik.csv" .
-"$PROGRAM" reykjavik.csv never.json > out
-grep -qF 'not  2026-01-01 to 2026-12-31  germination: never warm enough' out
+"$PROGRAM" century.csv never.json > out
+grep -qF 'not  1927-01-01 to 2026-12-26  germination: too little warmth' out

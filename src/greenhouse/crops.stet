@@ -4,7 +4,7 @@ import ./units { DailyLight, DayLength, DegreeDays, Temperature }
 
 pub type Name = Text where not it.is_blank(), "can't be blank"
 pub type WarmthNeeded = DegreeDays where it > 0, "must be more than 0"
-pub type DaysAllowed = Int where it > 0, "must be more than 0"
+pub type DaysAllowed = Int where it > 0, "must be more than 0", it <= 9_999, "must be at most 9,999"
 
 pub data Stage {
   name: Name,

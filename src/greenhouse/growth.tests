@@ -18,6 +18,6 @@ test "a stage stops when its time or the records run out" {
   climate = Climate.new(mild_days(30))
   stalled = Stage { ..leafing(), base_temperature: 15 }
   expect stage_end(climate, stalled, 3) == 13
-  expect stage_end(climate, Stage { ..stalled, max_days: Int.max_value() }, 3) == 30
+  expect stage_end(climate, Stage { ..stalled, max_days: 9_999 }, 3) == 30
   expect stage_end(climate, leafing(), 30) == 30
 }
