@@ -3,7 +3,8 @@
 Judges crops against a northern greenhouse's light, warmth and day length. It advances each weekly
 sowing by accumulated warmth, tests the days that each stage would meet, and names the shortage that
 rules a date out. A crop is **suitable** if some sowing passes by daylight alone, **marginal** if one
-only passes with lamps, and otherwise **unsuitable**.
+only passes with lamps, and otherwise **unsuitable**. With less than a year of records, that reads
+"unsuitable so far".
 
 ## The command
 
@@ -37,6 +38,9 @@ figures in examples/ are made up, and aren't growing advice.
 hours), and any others are ignored. Readings are rounded to hundredths. Semicolons or tabs may
 separate the cells, and then decimal commas work too. Give a year or more, and the last year repeats
 for sowings that outlast the records.
+
+**Every reading in those ranges is taken as real.** If your logger writes 99.9 for "no reading",
+replace it first, or it will count as that much warmth or light.
 
 **The crops** are a JSON list, as in examples/crops.json. Each has a `name` and its `stages`, which
 have these fields. Temperatures, light and hours take up to two decimal places.

@@ -63,6 +63,9 @@ fn may_days() -> List<Day> {
 const bean_json = `[{"name": "Bean", "stages": [{"name": "sprouting", "base_temperature": 0,`
   + ` "degree_days": 20, "max_days": 10, "killing_cold": 0, "min_light": 8}]}]`
 
+const october_csv = "date,low,high,light,day_length\n"
+  + "2026-10-01,5,15,1,10\n2026-10-02,5,15,1,10\n2026-10-03,5,15,1,2\n"
+
 test "a frost between two weekly sowings splits their window, and is named" with scenarios {
   var days = may_days()
   (days[3].low, days[3].high) = (-1, 21)
@@ -218,7 +221,31 @@ test "without --crop, every crop is judged by its own limits, in the file's orde
     write_file("two.json", json.encode([salad(), basil]))
     output = run_command("days.csv two.json").stdout
     expect output.lines().filter(line => not line.starts_with(" ")).first_items(3)
-      == ["Salad: suitable", "", "Basil: unsuitable"]
+      == ["Salad: suitable", "", "Basil: unsuitable so far (less than a year of records)"]
+  })
+}
+
+test "short records leave a crop unsuitable so far, but one sowing just unsuitable" with scenarios {
+  leek = `[{"name": "Leek", "stages": [{"name": "leafing", "base_temperature": 0,`
+    + ` "degree_days": 500, "max_days": 90, "killing_cold": 0}]}]`
+  summary = """
+    Leek: unsuitable so far (less than a year of records)
+      not  2026-05-05 to 2026-05-12  leafing: the records end
+    """
+  daily = """
+    Leek: unsuitable
+
+    leafing: the records end (a full year of them would repeat)
+      date         low   high  degree days  light  day length  lamp hours
+      2026-10-02  5.00  15.00       10.000   1.00       10.00           -
+      2026-10-03  5.00  15.00       20.000   1.00        2.00           -
+    """
+  with_tool(() => {
+    write_file("may.csv", to_csv(may_days()[4..]))
+    write_file("october.csv", october_csv)
+    write_file("leek.json", leek)
+    expect run_command("may.csv leek.json") == printed(summary)
+    expect run_command("october.csv leek.json --sow 2026-10-02") == printed(daily)
   })
 }
 

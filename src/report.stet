@@ -25,7 +25,7 @@ pub fn summary(climate: Climate, crop: Crop, assessment: Assessment) -> Text {
     row
   })
 
-  heading(crop, assessment.verdict()) + indented_table(windows + ruled_out)
+  crop_heading(climate, crop, assessment.verdict()) + indented_table(windows + ruled_out)
 }
 
 fn window_row(climate: Climate, weeks: [Sowing], verdict: Verdict) -> List<Text> {
@@ -66,12 +66,12 @@ pub fn weekly(climate: Climate, crop: Crop, weeks: [Sowing]) -> Text {
     for line in lines[1..] { rows.push(["", "", line]) }
   }
 
-  heading(crop, best_verdict(weeks)) + indented_table(rows)
+  crop_heading(climate, crop, best_verdict(weeks)) + indented_table(rows)
 }
 
 // One sowing, with a line for each growing day.
 pub fn daily(climate: Climate, crop: Crop, sowing: Sowing) -> Text {
-  var text = heading(crop, sowing.verdict())
+  var text = heading(crop, sowing.verdict().name)
   for at, run in sowing.runs {
     description = describe(climate, crop.stages[at], run.outcome)
     text += "\n{printf.replace_control_chars(description)}\n"
@@ -155,8 +155,17 @@ fn label(climate: Climate, shortage: Shortage) -> Text {
   }
 }
 
-fn heading(crop: Crop, verdict: Verdict) -> Text {
-  "{printf.replace_control_chars(crop.name)}: {verdict.name}\n"
+// Part of a year can't condemn a crop, since the rest of it might suit.
+fn crop_heading(climate: Climate, crop: Crop, verdict: Verdict) -> Text {
+  if verdict == :unsuitable and not climate.repeats() {
+    return heading(crop, "unsuitable so far (less than a year of records)")
+  }
+
+  heading(crop, verdict.name)
+}
+
+fn heading(crop: Crop, verdict: Str) -> Text {
+  "{printf.replace_control_chars(crop.name)}: {verdict}\n"
 }
 
 fn sowing_dates(climate: Climate, weeks: [Sowing]) -> Text {

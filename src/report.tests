@@ -46,7 +46,7 @@ test "the weekly list suggests no lamps for a sowing that a later stage rules ou
   }
 
   expect weekly(climate, crop, assessments.sow_weekly(climate, crop, 200)).lines() == [
-    "Basil: unsuitable",
+    "Basil: unsuitable so far (less than a year of records)",
     "  2026-01-01  unsuitable  flowering: killing night (10 °C on 2026-01-06)",
   ]
 }
@@ -157,6 +157,34 @@ test "a report blames the records only if there's less than a year of them" (see
     // Nothing in these mild days can stop a sowing, except running out of them.
     expect text.contains("records") == (count < 365 and last.verdict() == :unsuitable)
   }
+}
+
+test "a crop is only called unsuitable outright on a full year of records" {
+  (from, count, is_a_year) = each(
+    ("2026-01-01", 1, false),
+    ("2026-01-01", 364, false),
+    ("2026-01-01", 365, true),
+    ("2024-01-01", 365, false),
+    ("2024-01-01", 366, true),
+  )
+  climate = Climate.new(mild_days(count, from))
+  quick = Stage { ..leafing(), degree_days: 1 }
+  condemned: Str = if is_a_year {
+    "unsuitable"
+  } else {
+    "unsuitable so far (less than a year of records)"
+  }
+
+  (stage, verdict) = each(
+    (quick, "suitable"),
+    (Stage { ..quick, min_light: 13 }, "marginal"),
+    (Stage { ..quick, killing_cold: 10 }, condemned),
+  )
+  crop = Crop { name: "Pea", stages: [stage] }
+  assessment = assessments.assess(climate, crop, 200)
+  expect summary(climate, crop, assessment).lines()[0] == "Pea: {verdict}"
+  expect weekly(climate, crop, assessment.weeks).lines()[0] == "Pea: {verdict}"
+  expect daily(climate, crop, assessment.weeks[0]).lines()[0] == "Pea: {verdict.cut(' ').0}"
 }
 
 test "a name can't forge a line of a report, or send the terminal a command" {
