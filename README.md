@@ -14,14 +14,18 @@ only passes with lamps, and otherwise **unsuitable**. With less than a year of r
 Among the lines that this prints:
 
     Spinach: marginal
-      sow  2026-09-03 to 2026-09-10  harvest 2026-10-14 to 2026-10-23, with 14.8 to 83.9 lamp hours
+      sow  2026-09-03 to 2026-10-15  harvest 2026-10-14 to 2026-12-30, with 14.8 to 673.5 lamp hours
       not  2026-06-25 to 2026-08-27  leafing: days too long
-      not  2026-09-17 to 2026-10-15  leafing: too little light
       not  2026-10-22 to 2026-12-03  leafing: too little warmth
 
 Every date in a `sow` range passes, and without lamps if the line names none. Harvest dates, lamp
 hours, `not` ranges, a crop's verdict and `--weeks` come from the weekly sowings alone, so a date in
 between may need more lamp hours. `--sow` gives any date's own plan.
+
+Lamps first lengthen a stage's days. If its maximum day length isn't enough, they run in daylight
+too, which adds light but no day length: "lengthen days to 14 h, and add 1.25 h a day in daylight,
+with 398.25 lamp hours". Totals count both kinds. In `--sow`, such a stage's `lamp hours` are those
+outside daylight, and a last column has those `in daylight`.
 
 | Add | To |
 |-|-|
@@ -54,7 +58,7 @@ have these fields. Temperatures, light and hours take up to two decimal places.
 | `killing_cold` | one low at or below this kills the crop |
 | `killing_heat` (optional) | so does one high at or above this |
 | `min_light` (optional) | mol/m² a day, as a mean over the stage |
-| `min_day_length`, `max_day_length` (optional) | hours, on every day, with lamp hours counted in |
+| `min_day_length`, `max_day_length` (optional) | hours, on every day, with lamp hours outside daylight counted in |
 
 ## The library
 
@@ -76,13 +80,14 @@ For every climate, crop and lamp, in the answers that the library returns:
   night is a recorded one or comes after the records.
 - Each date from sowing to harvest belongs to exactly one stage, and none is skipped. A day's warmth
   is its mean temperature above the stage's base, and no stage runs on once it has its warmth.
-- On every day, daylight and suggested lamp hours together stay within the stage's maximum. No
-  shorter quarter of an hour would be enough. A stage's total is the sum of its days' lamp hours,
-  and a sowing's is the sum of its stages'.
+- On every day, daylight and the lamp hours outside it together stay within the stage's maximum. The
+  lamp only runs in daylight if lengthening the days to that maximum isn't enough, and never for
+  longer than the day has. For either figure, no shorter quarter of an hour would be enough. A
+  stage's total is the sum of its days' lamp hours of both kinds, and a sowing's is that of its stages'.
 - A stage really meets the shortage that's named, with the figure that's given, and has none that
   comes before it in NOTES.md's order. Short days never rule it out.
-- If a stage is ruled out for light, no lamp hours before dawn or after dusk would do, within its
-  maximum day length. Running the lamp in daylight isn't considered, and might save the sowing.
+- If a stage is ruled out for light, no use of the lamp would do, by day or by night, within its
+  maximum day length, even with different hours on each day.
 - Every weekly sowing is tried, and a crop's verdict is the best of theirs. The windows hold exactly
   the weekly sowings that pass, in order.
 - Every date from a window's first sowing to its last passes, and without lamps if the window is

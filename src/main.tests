@@ -5,7 +5,7 @@ import server/scenarios { CommandResult, run_command, write_file }
 import ./greenhouse/climate { Day }
 import ./greenhouse/crops { Stage }
 import ./greenhouse/samples { leafing, mild_days, random_crop, random_records, salad }
-import ./greenhouse/units { Hours }
+import ./greenhouse/units { DailyLight, Hours }
 
 // The salad takes eight days. Its first two sowings are fine, the third meets a frost, the next two
 // need lamps, and the last outlasts the records.
@@ -100,8 +100,10 @@ test "a date that needs lamps splits a window that names none, but isn't ruled o
 
 test "a weaker lamp saves fewer sowings" with scenarios {
   with_tool(() => {
-    output = run_command("days.csv crops.json --lamp 50").stdout
-    expect output.contains("sow  2026-01-22                harvest 2026-01-29, with 20 lamp hours")
+    expect run_command("days.csv crops.json --lamp 50").stdout
+      .contains("harvest 2026-01-29 to 2026-02-05, with 20 to 40 lamp hours")
+    output = run_command("days.csv crops.json --lamp 20").stdout
+    expect output.contains("sow  2026-01-22                harvest 2026-01-29, with 50 lamp hours")
     expect output.contains("not  2026-01-29                leafing: too little light")
     expect run_command("days.csv crops.json --lamp 0").exit_code == 2
     expect run_command("days.csv crops.json --lamp 1").exit_code == 0
@@ -300,15 +302,75 @@ test "a stage that the repeated year never warms isn't blamed on the records" wi
   })
 }
 
-test "a dim stage is only said to be beyond what was tried, which is longer days" with scenarios {
+test "a dim stage isn't ruled out if the lamp can save it in daylight" with scenarios {
   // Run from dawn to dusk, the lamp would add 8.64 mol, which is enough.
   with_tool(() => {
     write_file("dim.csv", to_csv(mild_days(8).map(day => Day { ..day, light: 2 })))
-    expect run_command("dim.csv crops.json --weeks").stdout
-      .lines()[1]
-      .ends_with(
-        "too little light (2 of 10 mol/m² a day); lengthening days to 16 h can't make it up"
-      )
+    expect run_command("dim.csv crops.json --weeks").stdout.lines()[2].trim()
+      == "leafing: too little light (2 of 10 mol/m² a day); lengthen days to 16 h,"
+        + " and add 7.25 h a day in daylight, with 56.25 lamp hours"
+  })
+}
+
+// A crop that the three October days complete.
+fn leaf_crop(name: Str, min_light: DailyLight) -> Crop {
+  stage = Stage {
+    name: "leafing",
+    base_temperature: 0,
+    degree_days: 30,
+    max_days: 10,
+    killing_cold: 0,
+    min_light,
+    max_day_length: 12,
+  }
+
+  Crop { name, stages: [stage] }
+}
+
+test "--sow lists the hours in daylight, and a short day gets just what it has" with scenarios {
+  expected = """
+    Spinach: marginal
+
+    leafing: too little light (1 of 8 mol/m² a day); lengthen days to 12 h, and add 6.75 h a day in daylight, with 29.5 lamp hours
+      date         low   high  degree days  light  day length  lamp hours  in daylight
+      2026-10-01  5.00  15.00       10.000   1.00       10.00        2.00         6.75
+      2026-10-02  5.00  15.00       20.000   1.00       10.00        2.00         6.75
+      2026-10-03  5.00  15.00       30.000   1.00        2.00       10.00         2.00
+    """
+  with_tool(() => {
+    write_file("october.csv", october_csv)
+    write_file("spinach.json", json.encode([leaf_crop("Spinach", 8)]))
+    expect run_command("october.csv spinach.json --sow 2026-10-01") == printed(expected)
+  })
+}
+
+test "the lamp runs in daylight once longer days fail, until all of it fails too" with scenarios {
+  crops = [
+    leaf_crop("Cress", 4.36),
+    leaf_crop("Rocket", 4.37),
+    leaf_crop("Chard", 9.64),
+    leaf_crop("Kale", 9.65),
+  ]
+  expected = """
+    Cress: marginal
+      2026-10-01  marginal  harvest 2026-10-03
+                            leafing: too little light (1 of 4.36 mol/m² a day); lengthen days to 12 h with 14 lamp hours
+
+    Rocket: marginal
+      2026-10-01  marginal  harvest 2026-10-03
+                            leafing: too little light (1 of 4.37 mol/m² a day); lengthen days to 12 h, and add 0.25 h a day in daylight, with 14.75 lamp hours
+
+    Chard: marginal
+      2026-10-01  marginal  harvest 2026-10-03
+                            leafing: too little light (1 of 9.64 mol/m² a day); lengthen days to 12 h, and add 10 h a day in daylight, with 36 lamp hours
+
+    Kale: unsuitable so far (less than a year of records)
+      2026-10-01  unsuitable  leafing: too little light (1 of 9.65 mol/m² a day); the lamp can't make it up in 12 h a day
+    """
+  with_tool(() => {
+    write_file("october.csv", october_csv)
+    write_file("leaves.json", json.encode(crops))
+    expect run_command("october.csv leaves.json --weeks") == printed(expected)
   })
 }
 
@@ -320,41 +382,53 @@ fn follow_plan(plan: Str, records: [Day], crop: Crop, lamp: Int, sown: Size) {
   expect sections.size == crop.stages.size + 2  // The others are the heading and the assumptions.
   var today = sown
   for at, stage in crop.stages {
-    rows = sections[at + 1].lines()[2..].map(line => line.words().list())
-    var micromoles = 0
+    lines = sections[at + 1].lines()
+    rows = lines[2..].map(line => line.words().list())
+    is_lit_by_day = lines[0].contains("in daylight")
+    expect lines[1].ends_with(if is_lit_by_day { "in daylight" } else { "lamp hours" })
+    var micromoles = 0, total_hours = 0
     for row in rows {
       day = records[today]
       lamp_hours = if row[6] == "-" { 0 } else { hundredths(row[6]) }
+      by_day = if is_lit_by_day { hundredths(row[7]) } else { 0 }
+      expect row.size == (if is_lit_by_day { 8 } else { 7 }) and by_day <= day.day_length.units
       expect row[0] == "{day.date}" and day.low > stage.killing_cold
       expect stage.min_day_length.units
         <= day.day_length.units + lamp_hours
         <= stage.max_day_length.units
-      micromoles += day.light.units * 10_000 + lamp_hours * 36 * lamp
+      micromoles += day.light.units * 10_000 + (lamp_hours + by_day) * 36 * lamp
+      total_hours += lamp_hours + by_day
       today += 1
     }
 
     expect micromoles >= stage.min_light.units * 10_000 * rows.size
+    expect total_hours
+      == (lines[0].cut_text(" with ").1.map(rest => hundredths(rest.cut(' ').0)) else 0)
   }
 }
 
 test "a gardener who follows a printed plan keeps every stage within its limits" with scenarios {
   with_tool(() => {
-    var rng = random.new(1), lit_plans = 0
-    for _ in 0..200 {
+    var rng = random.new(1), lit_plans = 0, daylight_plans = 0
+    for round in 0..400 {
       // These are too few to repeat, so a sowing that passes only meets recorded days.
       var records = random_records(edit rng)
       records.truncate(70)
       crop = random_crop(edit rng)
-      (lamp, sown) = (25 * (1 + rng.below(40)), rng.below(min(records.size, 10)))
+
+      // The later lamps are weak, so that some have to run in daylight.
+      lamp_step = if round < 200 { 25 } else { 4 }
+      (lamp, sown) = (lamp_step * (1 + rng.below(40)), rng.below(min(records.size, 10)))
       write_file("days.csv", to_csv(records))
       write_file("crops.json", json.encode([crop]))
       plan = run_command("days.csv crops.json --lamp {lamp} --sow {records[sown].date}").stdout
       if plan.starts_with("Weed: unsuitable") { continue }
       follow_plan(plan, records, crop, lamp, sown)
       if plan.starts_with("Weed: marginal") { lit_plans += 1 }
+      if plan.contains("in daylight") { daylight_plans += 1 }
     }
 
-    expect lit_plans >= 20
+    expect lit_plans >= 20 and daylight_plans >= 5
   })
 }
 
@@ -363,15 +437,13 @@ fn try_rejected_lighting(plan: Str, crop: Crop, lamp: Int) {
   sections = plan.split_text("\n\n").list()
   stage = crop.stages[sections.size - 3]
   lines = sections[sections.size - 2].lines()
-  hours = lines[0].cut_text("; lengthening days to ").1 else panic("it doesn't say what was tried")
+  hours = lines[0].cut_text("; the lamp can't make it up in ").1
+    else panic("it doesn't say what was tried")
   target = hundredths(hours.cut(' ').0)
   expect target == stage.max_day_length.units
 
   rows = lines[2..].map(line => line.words().list())
-  micromoles = rows.sum(row => {
-    hundredths(row[4]) * 10_000 + (target - hundredths(row[5])) * 36 * lamp
-  })
-
+  micromoles = rows.sum(row => hundredths(row[4]) * 10_000 + target * 36 * lamp)
   expect micromoles < stage.min_light.units * 10_000 * rows.size
 }
 

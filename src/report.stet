@@ -5,7 +5,7 @@ import ./greenhouse/assessments { Assessment, best_verdict }
 import ./greenhouse/climate { Climate }
 import ./greenhouse/crops { Crop, Stage }
 import ./greenhouse/growth { daily_warmth }
-import ./greenhouse/lamps { Lamp, lamp_hours }
+import ./greenhouse/lamps { Lamp, Lighting, hours_in_daylight, lamp_hours }
 import ./greenhouse/limits { Shortage }
 import ./greenhouse/sowings { Outcome, Sowing, StageRun, Verdict }
 import ./greenhouse/units { DegreeDays }
@@ -85,11 +85,13 @@ fn stage_table(climate: Climate, stage: Stage, run: StageRun) -> Text {
   var rows: List<List<Text>> = [
     ["date", "low", "high", "degree days", "light", "day length", "lamp hours"],
   ]
+  in_daylight = run.lighting()?.in_daylight else 0
+  if in_daylight > 0 { rows[0].push("in daylight") }
   var warmth: DegreeDays = 0
   for day in climate.days(run.start, run.end) {
     warmth += daily_warmth(stage, day)
     lamp = run.lighting().map(lighting => "{lamp_hours(day, lighting.day_length)}") else "-"
-    rows.push([
+    var row: List<Text> = [
       "{day.date}",
       "{day.low}",
       "{day.high}",
@@ -97,10 +99,12 @@ fn stage_table(climate: Climate, stage: Stage, run: StageRun) -> Text {
       "{day.light}",
       "{day.day_length}",
       lamp,
-    ])
+    ]
+    if in_daylight > 0 { row.push("{hours_in_daylight(day, in_daylight)}") }
+    rows.push(row)
   }
 
-  indented_table(rows, [:left, :right, :right, :right, :right, :right, :right])
+  indented_table(rows, [:left, :right, :right, :right, :right, :right, :right, :right])
 }
 
 // What the answers rest on, beyond the gardener's own files.
@@ -116,13 +120,20 @@ pub fn assumptions(climate: Climate, lamp: Lamp) -> Text {
 fn describe(climate: Climate, stage: Stage, outcome: Outcome) -> Text {
   match outcome {
     :met => "{stage.name}: within its limits"
-    :needs_lamps(shortage, lighting) => explain(climate, stage, shortage)
-      + "; lengthen days to {number(lighting.day_length)} h"
-      + " with {number(lighting.total_hours)} lamp hours"
+    :needs_lamps(shortage, lighting) => "{explain(climate, stage, shortage)}; {advice(lighting)}"
     :ruled_out(shortage) if shortage is :too_little_light(_) => explain(climate, stage, shortage)
-      + "; lengthening days to {number(stage.max_day_length)} h can't make it up"
+      + "; the lamp can't make it up in {number(stage.max_day_length)} h a day"
     :ruled_out(shortage) => explain(climate, stage, shortage)
   }
+}
+
+fn advice(lighting: Lighting) -> Text {
+  var text = "lengthen days to {number(lighting.day_length)} h"
+  if lighting.in_daylight > 0 {
+    text += ", and add {number(lighting.in_daylight)} h a day in daylight,"
+  }
+
+  "{text} with {number(lighting.total_hours)} lamp hours"
 }
 
 fn explain(climate: Climate, stage: Stage, shortage: Shortage) -> Text {

@@ -13,7 +13,7 @@ test "each shortage is given with its own figures" {
     (:days_too_short(Day { ..day, day_length: 4 }), "days too short (4 h on 2026-01-01, needs 10)"),
     (
       :too_little_light(1),
-      "too little light (1 of 10 mol/m² a day); lengthening days to 16 h can't make it up",
+      "too little light (1 of 10 mol/m² a day); the lamp can't make it up in 16 h a day",
     ),
   ]
   for (shortage, words) in cases {

@@ -27,10 +27,12 @@ expect_text out 'Spinach: marginal'
 expect_text out 'Soybean: unsuitable'
 
 # README.md quotes these lines.
-expect_text out 'sow  2026-09-03 to 2026-09-10  harvest 2026-10-14 to 2026-10-23, with 14.8 to 83.9 lamp hours'
+expect_text out 'sow  2026-09-03 to 2026-10-15  harvest 2026-10-14 to 2026-12-30, with 14.8 to 673.5 lamp hours'
 expect_text out 'not  2026-06-25 to 2026-08-27  leafing: days too long'
-expect_text out 'not  2026-09-17 to 2026-10-15  leafing: too little light'
 expect_text out 'not  2026-10-22 to 2026-12-03  leafing: too little warmth'
+
+expect_exit 0 "$PROGRAM" reykjavik.csv crops.json --crop spinach --sow 2026-10-01
+expect_text out '; lengthen days to 14 h, and add 1.25 h a day in daylight, with 398.25 lamp hours'
 
 expect_exit 2 "$PROGRAM" missing crops.json
 expect_text err 'no such file or folder'

@@ -2,9 +2,12 @@ import ./climate { Day }
 import ./samples { leafing, mild_days }
 import ./units
 
+// In the 16 hours that `leafing` allows, this lamp gives 5.76 mol.
+const lamp = 100
+
 // The crop takes five days, so each sowing meets only its own week.
 fn assess_cress(take days: List<Day>) -> Assessment {
-  assess(Climate.new(days), Crop { name: "Cress", stages: [leafing()] }, 250)
+  assess(Climate.new(days), Crop { name: "Cress", stages: [leafing()] }, lamp)
 }
 
 table light_for(verdict: Verdict) -> units.DailyLight {
@@ -57,7 +60,7 @@ test "two weeks share a window only if each date between them does at least as w
   var days = mild_days(8).map(day => Day { ..day, light: light_for(weekly) })
   days[odd_day].light = light_for(between)
   crop = Crop { name: "Cress", stages: [crops.Stage { ..leafing(), degree_days: 1 }] }
-  assessment = assess(Climate.new(days), crop, 250)
+  assessment = assess(Climate.new(days), crop, lamp)
   is_split = Int(between) > Int(weekly)
   expect assessment.windows().map(window => (window.start, window.end))
     == if is_split { [(0, 1), (1, 2)] } else { [(0, 2)] }

@@ -14,8 +14,9 @@ const timer_steps_per_day = 96
 const seconds_per_hour_unit = 36
 const micromoles_per_mole_unit = 10_000
 
-// The lamp lengthens each shorter day of a stage to `day_length`, which takes `total_hours` in all.
-pub data Lighting { day_length: DayLength, total_hours: Hours }
+// The lamp lengthens each shorter day of a stage to `day_length`, and also runs for `in_daylight`
+// hours of each day's daylight, or all of it if there's less. `total_hours` counts both kinds.
+pub data Lighting { day_length: DayLength, in_daylight: DayLength = 0, total_hours: Hours }
 
 // How long the lamp has to run to lengthen this day to `target`.
 pub fn lamp_hours(day: Day, target: DayLength) -> DayLength {
@@ -24,8 +25,16 @@ pub fn lamp_hours(day: Day, target: DayLength) -> DayLength {
   if day.day_length < target { target - day.day_length } else { 0 }
 }
 
-pub spec fn hours_of(days: [Day], target: DayLength) -> Int {
-  days.sum(day => lamp_hours(day, target).units)
+// How long the lamp runs in this day's daylight, which adds light but no day length.
+pub fn hours_in_daylight(day: Day, in_daylight: DayLength) -> DayLength {
+  claim result <= day.day_length and result <= in_daylight
+  claim result == day.day_length or result == in_daylight
+
+  min(day.day_length, in_daylight)
+}
+
+pub spec fn hours_of(days: [Day], target: DayLength, in_daylight: DayLength) -> Int {
+  days.sum(day => lamp_hours(day, target).units + hours_in_daylight(day, in_daylight).units)
 }
 
 // Whether daylight and this many hundredths of a lamp hour add up to the stage's light, in µmol.
@@ -33,71 +42,118 @@ pub spec fn is_bright_enough(stage: Stage, days: [Day], lamp: Lamp, hours: Int) 
   light_of(days) * 10_000 + hours * 36 * lamp >= stage.min_light.units * 10_000 * days.size
 }
 
-pub spec fn is_enough(stage: Stage, days: [Day], lamp: Lamp, target: DayLength) -> Bool {
-  is_bright_enough(stage, days, lamp, hours_of(days, target))
+pub spec fn is_enough(
+  stage: Stage,
+  days: [Day],
+  lamp: Lamp,
+  target: DayLength,
+  in_daylight: DayLength,
+) -> Bool {
+  is_bright_enough(stage, days, lamp, hours_of(days, target, in_daylight))
     and (every day in days {
       day.day_length + lamp_hours(day, target) >= stage.min_day_length
     })
 }
 
-// The target is a whole quarter of an hour or the stage's maximum, and no shorter quarter would do.
-pub spec fn is_shortest(stage: Stage, days: [Day], lamp: Lamp, target: DayLength) -> Bool {
-  (target.units % 25 == 0 or target == stage.max_day_length)
+// Each figure is a whole quarter of an hour, unless the days are lengthened to the stage's maximum,
+// and no shorter quarter would do. The lamp only runs in daylight if that maximum isn't enough.
+pub spec fn is_shortest(stage: Stage, days: [Day], lamp: Lamp, lighting: Lighting) -> Bool {
+  (lighting.day_length == stage.max_day_length
+      or (lighting.day_length.units % 25 == 0 and lighting.in_daylight == 0))
+    and lighting.in_daylight.units % 25 == 0
     and (every shorter: DayLength {
-      if shorter < target and shorter.units % 25 == 0 { not is_enough(stage, days, lamp, shorter) }
+      if shorter < lighting.day_length and shorter.units % 25 == 0 {
+        not is_enough(stage, days, lamp, shorter, 0)
+      }
+    })
+    and (every shorter: DayLength {
+      if shorter < lighting.in_daylight and shorter.units % 25 == 0 {
+        not is_enough(stage, days, lamp, stage.max_day_length, shorter)
+      }
     })
 }
 
-// Returns the shortest lighting that is enough, or none if the stage's longest day isn't.
+// Returns the shortest lighting that is enough, or none if the stage's longest day isn't, even with
+// the lamp on from its start to its end.
 pub fn suggest(stage: Stage, days: [Day], lamp: Lamp) -> Lighting? {
-  claim (result is not none) == is_enough(stage, days, lamp, stage.max_day_length)
+  claim (result is not none) == is_enough(stage, days, lamp, stage.max_day_length, 24)
   claim if result is some(lighting) {
     lighting.day_length <= stage.max_day_length
-      and is_enough(stage, days, lamp, lighting.day_length)
-      and lighting.total_hours.units == hours_of(days, lighting.day_length)
-      and is_shortest(stage, days, lamp, lighting.day_length)
+      and is_enough(stage, days, lamp, lighting.day_length, lighting.in_daylight)
+      and lighting.total_hours.units == hours_of(days, lighting.day_length, lighting.in_daylight)
+      and is_shortest(stage, days, lamp, lighting)
   }
 
-  longest = try try_lighting(stage, days, lamp, stage.max_day_length)
+  longest = try_lighting(stage, days, lamp, stage.max_day_length, 0)
+    else return add_daylight(stage, days, lamp)
   for step in 0..timer_steps_per_day {
     invariant every shorter: DayLength {
       if shorter.units < 25 * step and shorter.units % 25 == 0 {
-        not is_enough(stage, days, lamp, shorter)
+        not is_enough(stage, days, lamp, shorter, 0)
       }
     }
 
     target = timer_step * step
     if target >= stage.max_day_length { break }
-    if try_lighting(stage, days, lamp, target) is some(lighting) { return lighting }
+    if try_lighting(stage, days, lamp, target, 0) is some(lighting) { return lighting }
   }
 
   longest
 }
 
-fn try_lighting(stage: Stage, days: [Day], lamp: Lamp, target: DayLength) -> Lighting? {
-  claim (result is not none) == is_enough(stage, days, lamp, target)
+// Lengthens the days to the stage's maximum, and adds the fewest hours in daylight that are enough.
+fn add_daylight(stage: Stage, days: [Day], lamp: Lamp) -> Lighting? {
+  all_day = try try_lighting(stage, days, lamp, stage.max_day_length, 24)
+  for step in 0..timer_steps_per_day {
+    invariant every shorter: DayLength {
+      if shorter.units < 25 * step and shorter.units % 25 == 0 {
+        not is_enough(stage, days, lamp, stage.max_day_length, shorter)
+      }
+    }
+
+    lighting = try_lighting(stage, days, lamp, stage.max_day_length, timer_step * step)
+    if lighting is not none { return lighting }
+  }
+
+  all_day
+}
+
+fn try_lighting(
+  stage: Stage,
+  days: [Day],
+  lamp: Lamp,
+  target: DayLength,
+  in_daylight: DayLength,
+) -> Lighting? {
+  claim (result is not none) == is_enough(stage, days, lamp, target, in_daylight)
   claim if result is some(lighting) {
-    lighting.day_length == target and lighting.total_hours.units == hours_of(days, target)
+    lighting.day_length == target
+      and lighting.in_daylight == in_daylight
+      and lighting.total_hours.units == hours_of(days, target, in_daylight)
   }
 
   if days.any(day => max(day.day_length, target) < stage.min_day_length) { return none }
-  hours = days.sum(day => lamp_hours(day, target).units)
+  hours = days.sum(day => lamp_hours(day, target).units + hours_in_daylight(day, in_daylight).units)
   shortfall = stage.min_light.units * days.size - days.sum(day => day.light.units)
   if hours * seconds_per_hour_unit * lamp < shortfall * micromoles_per_mole_unit { return none }
-  Lighting { day_length: target, total_hours: Hours.units(hours) }
+  Lighting { day_length: target, in_daylight, total_hours: Hours.units(hours) }
 }
 
-// When there's no suggestion, no other timetable outside daylight would do, even with different
-// hours on each day.
+// When there's no suggestion, no other use of the lamp would do, even with different hours on each
+// day. A timetable has each day's lamp hours outside daylight, and those in it.
 pub proof fn no_timetable_is_overlooked(
   stage: Stage,
   days: [Day],
   lamp: Lamp,
-  timetable: [DayLength],
+  timetable: [(DayLength, DayLength)],
 ) {
   require timetable.size == days.size
-  require every at, day in days { day.day_length + timetable[at] <= stage.max_day_length }
-  require is_bright_enough(stage, days, lamp, timetable.sum(hours => hours.units))
+  require every at, day in days {
+    (by_night, by_day) = timetable[at]
+    day.day_length + by_night <= stage.max_day_length and by_day <= day.day_length
+  }
 
-  claim is_enough(stage, days, lamp, stage.max_day_length)
+  require is_bright_enough(stage, days, lamp, timetable.sum(hours => hours.0.units + hours.1.units))
+
+  claim is_enough(stage, days, lamp, stage.max_day_length, 24)
 }

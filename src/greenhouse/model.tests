@@ -47,19 +47,22 @@ fn model_outcome(stage: Stage, days: [Day], is_complete: Bool, lamp: Int) -> Tex
   if days.any(day => day.day_length > stage.max_day_length) { return "long" }
   if not is_complete { return "unrecorded" }
 
-  // Turn the timer up a quarter of an hour at a time, until it's enough.
-  for quarters in 0..=96 {
+  // Turn the timer up a quarter of an hour at a time, until it's enough: first to lengthen the
+  // days, and then in daylight.
+  for quarters in 0..=192 {
     target = min(quarters * 25, stage.max_day_length.units)
+    by_day = max(0, quarters - 96) * 25
     var micromoles = 0, hundredths = 0, has_short_day = false
     for day in days {
       extra = max(0, target - day.day_length.units)
-      hundredths += extra
-      micromoles += day.light.units * 1_000_000 / 100 + lamp * extra * 3600 / 100
+      lit = extra + min(by_day, day.day_length.units)
+      hundredths += lit
+      micromoles += day.light.units * 1_000_000 / 100 + lamp * lit * 3600 / 100
       if day.day_length.units + extra < stage.min_day_length.units { has_short_day = true }
     }
 
     if not has_short_day and micromoles / days.size >= stage.min_light.units * 1_000_000 / 100 {
-      return if hundredths == 0 { "met" } else { "lamps {target} {hundredths}" }
+      return if hundredths == 0 { "met" } else { "lamps {target} {by_day} {hundredths}" }
     }
   }
 
@@ -70,7 +73,7 @@ fn model_outcome(stage: Stage, days: [Day], is_complete: Bool, lamp: Int) -> Tex
 fn model_totals(entries: [Entry]) -> (Verdict, Size?, Int) {
   var hundredths = 0
   for (_, _, outcome) in entries {
-    if outcome.words().list() is ["lamps", _, hours] {
+    if outcome.words().list() is ["lamps", _, _, hours] {
       hundredths += hours.to_int() else panic("the model wrote a number")
     } else if outcome != "met" {
       return (:unsuitable, none, hundredths)
@@ -108,7 +111,8 @@ fn model_windows(records: [Day], crop: Crop, lamp: Int) -> (List<(Int, Int, Verd
 fn describe(outcome: Outcome) -> Text {
   match outcome {
     :met => "met"
-    :needs_lamps(_, lighting) => "lamps {lighting.day_length.units} {lighting.total_hours.units}"
+    :needs_lamps(_, lighting) =>
+      "lamps {lighting.day_length.units} {lighting.in_daylight.units} {lighting.total_hours.units}"
     :ruled_out(:killing_night(_)) => "frost"
     :ruled_out(:killing_heat(_)) => "heat"
     :ruled_out(:too_little_warmth(_)) => "cool"
@@ -143,7 +147,12 @@ fn compare_with_model(seed: u32) -> Set<Text> {
   expect (windows, splits) == model_windows(records, crop, lamp)
 
   for entries in expected {
-    for (_, _, outcome) in entries { kinds.add(outcome.cut(' ').0) }
+    for (_, _, outcome) in entries {
+      kinds.add(outcome.cut(' ').0)
+      if outcome.words().list() is ["lamps", _, by_day, _] and by_day != "0" {
+        kinds.add("daylight")
+      }
+    }
   }
 
   kinds
@@ -154,5 +163,6 @@ test "every sowing matches the model" (seed: u32) { _ = compare_with_model(seed)
 test "the comparison reaches every outcome, and short days alone never rule a sowing out" {
   var kinds = Set<Text>()
   for seed in 0..100 { kinds.add_all(compare_with_model(u32(seed))) }
-  expect kinds.keys().sorted().join(" ") == "cool dark frost heat lamps long met unrecorded"
+  expect kinds.keys().sorted().join(" ")
+    == "cool dark daylight frost heat lamps long met unrecorded"
 }

@@ -55,24 +55,25 @@ pub spec fn is_justified(outcome: Outcome, stage: Stage, days: [Day], lamp: Lamp
     :needs_lamps(shortage, lighting) => meets_hard_limits(stage, days)
       and suffers(stage, days, shortage)
       and is_foremost(stage, days, shortage)
-      and lamps.is_enough(stage, days, lamp, lighting.day_length)
+      and lamps.is_enough(stage, days, lamp, lighting.day_length, lighting.in_daylight)
       and lighting.day_length <= stage.max_day_length
-      and lighting.total_hours.units == lamps.hours_of(days, lighting.day_length)
-      and lamps.is_shortest(stage, days, lamp, lighting.day_length)
+      and lighting.total_hours.units
+        == lamps.hours_of(days, lighting.day_length, lighting.in_daylight)
+      and lamps.is_shortest(stage, days, lamp, lighting)
     :ruled_out(shortage) => suffers(stage, days, shortage)
       and is_foremost(stage, days, shortage)
       and is_beyond_the_lamp(shortage, stage, days, lamp)
       and not (meets_hard_limits(stage, days)
-        and lamps.is_enough(stage, days, lamp, stage.max_day_length))
+        and lamps.is_enough(stage, days, lamp, stage.max_day_length, 24))
   }
 }
 
-// Whether lengthening the days can't mend this shortage, whatever else is wrong with them.
+// Whether the lamp can't mend this shortage, by day or by night, whatever else is wrong.
 pub spec fn is_beyond_the_lamp(shortage: Shortage, stage: Stage, days: [Day], lamp: Lamp) -> Bool {
   match shortage {
     :days_too_short(_) => false
     :too_little_light(_) =>
-      not lamps.is_bright_enough(stage, days, lamp, lamps.hours_of(days, stage.max_day_length))
+      not lamps.is_bright_enough(stage, days, lamp, lamps.hours_of(days, stage.max_day_length, 24))
     :killing_night(_)
       | :killing_heat(_)
       | :too_little_warmth(_)
@@ -130,7 +131,7 @@ fn run_stage(climate: Climate, stage: Stage, lamp: Lamp, start: Size) -> StageRu
 pub spec fn timer_hours(run: StageRun, climate: Climate) -> Int {
   :needs_lamps(_, lighting) = run.outcome else return 0
   if not (run.start <= run.end <= climate.horizon()) { return 0 }
-  lamps.hours_of(climate.days(run.start, run.end), lighting.day_length)
+  lamps.hours_of(climate.days(run.start, run.end), lighting.day_length, lighting.in_daylight)
 }
 
 // Sows the crop on the recorded day with this number.

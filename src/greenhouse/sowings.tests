@@ -47,8 +47,10 @@ test "lamps don't rescue a sowing from a frost, long days or deep darkness" {
   expect sow_salad(days).runs[1].outcome is :ruled_out(:killing_night(_))
   expect sow_salad(dim.map(day => Day { ..day, day_length: 21 })).runs[1].outcome
     is :ruled_out(:days_too_long(_))
-  expect sow_salad(dim.map(day => Day { ..day, light: 1 })).runs[1].outcome
-    == :ruled_out(:too_little_light(1))
+
+  // In all of the stage's 16 hours, this lamp gives 8.64 mol.
+  dark = Climate.new(dim.map(day => Day { ..day, light: 1 }))
+  expect sow(dark, salad(), 150, 2).runs[1].outcome == :ruled_out(:too_little_light(1))
 }
 
 test "a sowing that outlasts the records doesn't pass, even if they end between two stages" {
