@@ -10,6 +10,11 @@ pub type Lamp = Int where 1 <= it <= 10_000
 const timer_step: Hours = 0.25
 const timer_steps_per_day = 96
 
+// The lightings that can be suggested, from the least. A day's worth of steps lengthens the days as
+// far as the stage allows, and a second adds hours in daylight.
+const last_setting = 2 * timer_steps_per_day
+type TimerSetting = Int where 0 <= it <= last_setting
+
 // Hours and Moles both count in hundredths.
 const seconds_per_hour_unit = 36
 const micromoles_per_mole_unit = 10_000
@@ -84,38 +89,45 @@ pub fn suggest(stage: Stage, days: [Day], lamp: Lamp) -> Lighting? {
       and is_shortest(stage, days, lamp, lighting)
   }
 
-  longest = try_lighting(stage, days, lamp, stage.max_day_length, 0)
-    else return add_daylight(stage, days, lamp)
-  for step in 0..timer_steps_per_day {
-    invariant every shorter: DayLength {
-      if shorter.units < 25 * step and shorter.units % 25 == 0 {
-        not is_enough(stage, days, lamp, shorter, 0)
-      }
-    }
+  // More light never hurts, so each try rules out half of the settings that are left.
+  var low: TimerSetting = 0, high: TimerSetting = last_setting
+  var best = try try_setting(stage, days, lamp, high)
+  while low < high {
+    invariant low <= high and try_setting(stage, days, lamp, high) == best
+    invariant low == 0 or try_setting(stage, days, lamp, low - 1) is none
 
-    target = timer_step * step
-    if target >= stage.max_day_length { break }
-    if try_lighting(stage, days, lamp, target, 0) is some(lighting) { return lighting }
+    middle = (low + high) / 2
+    if try_setting(stage, days, lamp, middle) is some(lighting) {
+      (high, best) = (middle, lighting)
+    } else {
+      low = middle + 1
+    }
   }
 
-  longest
+  proof less_falls_short_too(stage, days, lamp, low)
+  best
 }
 
-// Lengthens the days to the stage's maximum, and adds the fewest hours in daylight that are enough.
-fn add_daylight(stage: Stage, days: [Day], lamp: Lamp) -> Lighting? {
-  all_day = try try_lighting(stage, days, lamp, stage.max_day_length, 24)
-  for step in 0..timer_steps_per_day {
-    invariant every shorter: DayLength {
-      if shorter.units < 25 * step and shorter.units % 25 == 0 {
-        not is_enough(stage, days, lamp, stage.max_day_length, shorter)
-      }
-    }
+fn try_setting(stage: Stage, days: [Day], lamp: Lamp, setting: TimerSetting) -> Lighting? {
+  target = min(timer_step * setting, stage.max_day_length)
+  try_lighting(stage, days, lamp, target, timer_step * max(setting - timer_steps_per_day, 0))
+}
 
-    lighting = try_lighting(stage, days, lamp, stage.max_day_length, timer_step * step)
-    if lighting is not none { return lighting }
+// If the setting before this one isn't enough, then no shorter quarter of an hour is.
+proof fn less_falls_short_too(stage: Stage, days: [Day], lamp: Lamp, setting: TimerSetting) {
+  require setting == 0 or try_setting(stage, days, lamp, setting - 1) is none
+
+  claim every shorter: DayLength {
+    if shorter.units <= 25 * (setting - 1) and shorter <= stage.max_day_length {
+      not is_enough(stage, days, lamp, shorter, 0)
+    }
   }
 
-  all_day
+  claim every shorter: DayLength {
+    if shorter.units <= 25 * (setting - 97) {
+      not is_enough(stage, days, lamp, stage.max_day_length, shorter)
+    }
+  }
 }
 
 fn try_lighting(
