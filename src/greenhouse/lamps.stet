@@ -94,6 +94,8 @@ pub fn suggest(stage: Stage, days: [Day], lamp: Lamp) -> Lighting? {
   var best = try try_setting(stage, days, lamp, high)
   while low < high {
     invariant low <= high and try_setting(stage, days, lamp, high) == best
+
+    // The answer is never below `low`, since the setting before it has been tried.
     invariant low == 0 or try_setting(stage, days, lamp, low - 1) is none
 
     middle = (low + high) / 2
