@@ -1,5 +1,5 @@
 #!/bin/sh
-# Runs the built program, $PROGRAM, on a century of records, and on a stage of the most days allowed.
+# Runs the built program, $PROGRAM, on a century of records, and on stages of the most days allowed.
 set -eu
 
 examples=$(dirname "$0")/../examples
@@ -25,3 +25,12 @@ cat > never.json <<'END'
 END
 "$PROGRAM" century.csv never.json > out
 grep -qF 'not  1927-01-01 to 2026-12-26  germination: too little warmth' out
+
+# The most work for a summary: every date is sown, grows for 26 years, and needs the lamp in daylight.
+cat > slow.json <<'END'
+[{"name": "Oak", "stages": [{"name": "growing", "base_temperature": -50, "degree_days": 590000,
+  "max_days": 9999, "killing_cold": -50, "min_light": 27.5}]}]
+END
+{ head -n 1 century.csv; tail -n 3652 century.csv; } > decade.csv
+"$PROGRAM" decade.csv slow.json > out
+grep -q '^  sow  2017-01-01 to 2026-12-27 .* lamp hours$' out
