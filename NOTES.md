@@ -37,6 +37,7 @@ There are none.
 - Two neighboring weekly sowings with the same passing verdict share a window only if each of the six
   dates between them does at least as well. Each of those dates that's ruled out has a `not` line of
   its own, in date order among the others. One that only needs lamps splits the window, with no line.
+  The dates beside a week that's ruled out, or between weeks with different verdicts, aren't tried.
 - A sowing is ruled out by its first stage that lamps can't save. Of that stage's shortages, the
   first of these is named: killing night, killing heat, too little warmth, days too long, the end of
   the records, too little light, days too short.
@@ -46,6 +47,7 @@ There are none.
 - Only if the maximum isn't enough does the lamp also run in daylight, for the shortest whole quarter
   of an hour that is. That figure is the same on every day of the stage, but a day with less daylight
   gets just what it has. These hours add no day length. Every total of lamp hours counts both kinds.
+  The figure may be above what any day has: 10.25 h, where all of a 10.1 h day is needed.
 - If the records cover a year or more, their last year repeats after them, so that an autumn sowing
   meets a winter. An earlier, harder winter doesn't repeat.
 - A repeated year keeps all of its 365 or 366 days, so each leap day can shift it by a day against

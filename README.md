@@ -2,9 +2,9 @@
 
 Judges crops against a northern greenhouse's light, warmth and day length. It advances each weekly
 sowing by accumulated warmth, tests the days that each stage would meet, and names the shortage that
-rules a date out. A crop is **suitable** if some sowing passes by daylight alone, **marginal** if one
-only passes with lamps, and otherwise **unsuitable**. With less than a year of records, that reads
-"unsuitable so far".
+rules a date out. A crop is **suitable** if some weekly sowing passes by daylight alone, **marginal**
+if one only passes with lamps, and otherwise **unsuitable**. With less than a year of records, that
+reads "unsuitable so far".
 
 ## The command
 
@@ -91,8 +91,8 @@ For every climate, crop and lamp, in the answers that the library returns:
 - Every weekly sowing is tried, and a crop's verdict is the best of theirs. The windows hold exactly
   the weekly sowings that pass, in order.
 - Every date from a window's first sowing to its last passes, and without lamps if the window is
-  suitable. Neighboring weeks with the same verdict are only split by a date that does worse, and
-  every such date is among the setbacks.
+  suitable. Neighboring weeks that pass with the same verdict are only split by a date between them
+  that does worse, and every such date is among the setbacks.
 - Records are accepted exactly when there's at least one, no date is missing or repeated, and no
   low is above its high. None is lost or changed.
 - Records repeat exactly when they cover a year. Each day of their last year then comes round in
@@ -106,7 +106,8 @@ don't rule out a panic, or running out of memory.
 in the records is named, that the day named in a shortage is the first to break the limit, and the
 whole command: its options, and all that it prints, such as a window's range of lamp hours. Two tests
 follow the printed `--sow` plans for random greenhouses, and check them against the crops' limits.
-The library is also compared with a plain day-by-day model on random climates and crops.
+Another sows on every date of their printed windows. The library is also compared with a plain
+day-by-day model on random climates and crops.
 
 **Checked at run time:** the ranges of the inputs, the day numbers that a caller of the library
 passes, and that no arithmetic overflows.
