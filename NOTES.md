@@ -14,10 +14,15 @@ There are none.
    day length would save it.
 7. Every weekly sowing is tried, and no sowing window includes one that's ruled out.
 8. Every date in a printed sowing window passes, and without lamps if the window names none.
+9. No bad year is averaged away: every date on a calendar's `sow` line passes in every year that
+   records it, and without lamps if the line names none.
+10. With the timers set as `--on` shows, every trial counted as passing does pass, and no day is
+    longer than its stage's maximum.
 
 ## Other rules
-- A crop is marginal if no weekly sowing reaches harvest by daylight alone, but one does with lamps.
-  One that passes unaided makes it suitable, however narrowly, and in whichever recorded year.
+- In the summary and `--weeks`, a crop is marginal if no weekly sowing reaches harvest by daylight
+  alone, but one does with lamps. One that passes unaided makes it suitable, however narrowly, and in
+  whichever recorded year.
 - With less than a year of records, a sowing that outlasts them doesn't pass. The summary and
   `--weeks` then head an unsuitable crop "unsuitable so far (less than a year of records)", whatever
   ruled it out. That isn't a fourth verdict: each sowing, and `--sow`, still say "unsuitable".
@@ -53,3 +58,25 @@ There are none.
 - A repeated year keeps all of its 365 or 366 days, so each leap day can shift it by a day against
   the calendar. It repeats until the calendar ends, on 9999-12-31. A stage that's still unfinished
   then is "never warm enough", which takes the place of the end of the records.
+- The calendar has 365 dates. February 29 is never a sowing date, though crops grow through it, so a
+  line that spans it says nothing about sowing on it.
+- A date's trials are its sowings in every year that records it, each judged as `--sow` judges it.
+  So the last of them may grow on into the repeated year.
+- A date is `sow` if every trial passes, `risk` if some fail but at least `--odds` percent pass,
+  compared without rounding, and otherwise `not`.
+- A `risk` or `not` date's cause is the commonest among its failed trials, and of tied ones, that of
+  the latest trial. Causes are the same if they read the same, even from two stages with one name.
+- Neighboring dates share a line if they have the same kind and cause, and for `sow`, if both or
+  neither have a trial that needs lamps. December 31 and January 1 are neighbors, and the whole year
+  reads `Jan 1 to Dec 31`. Lines go `sow`, `risk`, `not`, each in order of their first dates.
+- A line's count is that of its worst date: the lowest share, and then the fewest trials. Harvest
+  days, where the sowing day is day 1, and lamp hours range over all its passing trials, each lit by
+  its own advice. Lamp hours are left out if none needs any.
+- In `--calendar`, a crop is suitable if it has a `sow` line without lamps, marginal if it has any
+  other `sow` or `risk` line, and otherwise unsuitable.
+- `--on` gives a timer for each stage that needs lamps in a passing trial: the greatest day length and
+  the greatest hours in daylight that any passing trial is advised for it. Its lamp hours are what
+  that setting would run in each passing trial, even one that needed no lamps.
+- These are bad input: `--calendar` or `--on` with less than a year of records; two of `--calendar`,
+  `--on`, `--weeks` and `--sow`; `--odds` outside 1 to 100, or without `--calendar`; and an `--on`
+  that isn't one of the 365 dates, written as MM-DD.
