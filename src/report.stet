@@ -6,8 +6,8 @@ import ./greenhouse/climate { Climate }
 import ./greenhouse/crops { Crop, Stage }
 import ./greenhouse/growth { daily_warmth }
 import ./greenhouse/lamps { Lamp, Lighting, hours_in_daylight, lamp_hours }
-import ./greenhouse/limits { Shortage }
-import ./greenhouse/sowings { Outcome, Sowing, StageRun, Verdict }
+import ./greenhouse/limits { Shortage, ShortageKind }
+import ./greenhouse/sowings { Cause, Outcome, Sowing, StageRun, Verdict }
 import ./greenhouse/units { DegreeDays }
 
 // A crop's verdict, its sowing windows, and what rules out the other dates.
@@ -17,11 +17,12 @@ pub fn summary(climate: Climate, crop: Crop, assessment: Assessment) -> Text {
   })
 
   // Neighboring weeks can share a line, but a date between two weeks has its own.
-  var groups = assessment.weeks.chunks_by(sowing => cause(climate, crop, sowing))
+  var groups = assessment.weeks.chunks_by(sowing => sowing.cause(crop))
   for setbacks in assessment.setbacks { groups.append(setbacks.chunks(1).list()) }
   groups.sort_by(group => group[0].start)
   ruled_out = groups.filter_map(group => {
-    row: List<Text> = ["not", sowing_dates(climate, group), try cause(climate, crop, group[0])]
+    cause = try group[0].cause(crop)
+    row: List<Text> = ["not", sowing_dates(climate, group), name_cause(climate, cause)]
     row
   })
 
@@ -39,11 +40,8 @@ fn window_row(climate: Climate, weeks: [Sowing], verdict: Verdict) -> List<Text>
   ["sow", sowing_dates(climate, weeks), details]
 }
 
-// What rules a sowing out, without the figures, so that neighboring weeks can share a line.
-fn cause(climate: Climate, crop: Crop, sowing: Sowing) -> Text? {
-  last = sowing.runs.size - 1
-  :ruled_out(shortage) = sowing.runs[last].outcome else return none
-  "{crop.stages[last].name}: {label(climate, shortage)}"
+fn name_cause(climate: Climate, cause: Cause) -> Text {
+  "{cause.stage}: {label(climate, cause.shortage)}"
 }
 
 // Every weekly sowing, with the figures behind its verdict.
@@ -151,18 +149,18 @@ fn explain(climate: Climate, stage: Stage, shortage: Shortage) -> Text {
       "{number(day.day_length)} h on {day.date}, needs {number(stage.min_day_length)}"
   }
 
-  "{stage.name}: {label(climate, shortage)} ({figures})"
+  "{stage.name}: {label(climate, shortage.kind())} ({figures})"
 }
 
-fn label(climate: Climate, shortage: Shortage) -> Text {
+fn label(climate: Climate, shortage: ShortageKind) -> Text {
   match shortage {
-    :killing_night(_) => "killing night"
-    :killing_heat(_) => "killing heat"
-    :too_little_warmth(_) => "too little warmth"
-    :days_too_long(_) => "days too long"
+    :killing_night => "killing night"
+    :killing_heat => "killing heat"
+    :too_little_warmth => "too little warmth"
+    :days_too_long => "days too long"
     :records_end => if climate.repeats() { "never warm enough" } else { "the records end" }
-    :too_little_light(_) => "too little light"
-    :days_too_short(_) => "days too short"
+    :too_little_light => "too little light"
+    :days_too_short => "days too short"
   }
 }
 

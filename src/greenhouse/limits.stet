@@ -15,6 +15,30 @@ pub type Shortage =
   | too_little_light(daily_mean: Moles)
   | days_too_short(Day)
 
+// A shortage without its figures.
+pub type ShortageKind =
+  | killing_night
+  | killing_heat
+  | too_little_warmth
+  | days_too_long
+  | records_end
+  | too_little_light
+  | days_too_short
+
+pub fn Shortage.kind(self) -> ShortageKind {
+  claim Int(result) + 1 == rank(self)
+
+  match self {
+    :killing_night(_) => :killing_night
+    :killing_heat(_) => :killing_heat
+    :too_little_warmth(_) => :too_little_warmth
+    :days_too_long(_) => :days_too_long
+    :records_end => :records_end
+    :too_little_light(_) => :too_little_light
+    :days_too_short(_) => :days_too_short
+  }
+}
+
 // The limits that no lamp can help with.
 pub spec fn meets_hard_limits(stage: Stage, days: [Day]) -> Bool {
   warmth_of(stage, days) >= stage.degree_days.units

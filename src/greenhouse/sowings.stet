@@ -1,9 +1,11 @@
 // Follows one sowing through its stages.
 import ./climate { Climate, Day }
-import ./crops { Crop, Stage }
+import ./crops { Crop, Name, Stage }
 import ./growth
 import ./lamps { Lamp, Lighting, lamp_hours }
-import ./limits { Shortage, has_enough_daylight, is_foremost, meets_hard_limits, suffers }
+import ./limits {
+  Shortage, ShortageKind, has_enough_daylight, is_foremost, meets_hard_limits, suffers,
+}
 import ./units { Hours }
 
 // Marginal means that it only passes with lamps.
@@ -16,6 +18,9 @@ pub data StageRun { start: Size, end: Size, outcome: Outcome }
 
 // There's a run for each of the crop's stages, in order, as far as the first that's ruled out.
 pub data Sowing { start: Size, runs: List<StageRun> }
+
+// What rules a sowing out, without the figures, so that different sowings can have the same cause.
+pub data Cause { stage: Name, shortage: ShortageKind }
 
 pub fn Sowing.verdict(self) -> Verdict {
   claim (result == :suitable) == every run in @runs { run.outcome is :met }
@@ -31,6 +36,15 @@ pub fn Sowing.harvest_day(self) -> Size? {
   claim if result is some(day) { day + 1 == @runs[@runs.size - 1].end }
 
   if @verdict() == :unsuitable { none } else { (try @runs.last()).end - 1 }
+}
+
+// Takes the crop that was sown, and returns none if the sowing passes.
+pub fn Sowing.cause(self, crop: Crop) -> Cause? {
+  require 1 <= @runs.size <= crop.stages.size
+
+  last = @runs.size - 1
+  :ruled_out(shortage) = @runs[last].outcome else return none
+  Cause { stage: crop.stages[last].name, shortage: shortage.kind() }
 }
 
 // The lamp hours of all the stages together.

@@ -56,3 +56,12 @@ test "lamps don't rescue a sowing from a frost, long days or deep darkness" {
 test "a sowing that outlasts the records doesn't pass, even if they end between two stages" {
   expect sow_salad(mild_days(each(5, 9))).runs[1].outcome == :ruled_out(:records_end)
 }
+
+test "a cause is a stage and a kind of shortage, whatever the day and the reading" {
+  var days = mild_days(10)
+  expect sow_salad(days).cause(salad()) is none
+  days[each(5, 9)].low = each(0, -1)
+  expect sow_salad(days).cause(salad()) == Cause { stage: "leafing", shortage: :killing_night }
+  days[2].low = -5
+  expect sow_salad(days).cause(salad()) == Cause { stage: "sprouting", shortage: :killing_night }
+}
