@@ -10,6 +10,7 @@ import ./greenhouse/crops { Crop }
 import ./greenhouse/lamps { Lamp }
 import ./greenhouse/parsing
 import ./greenhouse/sowings { sow }
+import ./greenhouse/trials { LessThanAYear, MonthDay, sow_yearly }
 import ./report
 
 // Judges crops against a greenhouse's light, warmth and day length.
@@ -20,10 +21,13 @@ data Options {
   crop: Text?,        // judge only the crop with this name
   weeks: Bool,        // list every weekly sowing, with the figures behind its verdict
   sow: Date?,         // follow a sowing on this date day by day, with each day's lamp hours
-} where not weeks or sow is none, "give --weeks or --sow, but not both"
+  on: Text?,          // try this date in every year, and say how to set the lamp's timer
+}
+  where [weeks, sow is not none, on is not none].count(is_given => is_given) <= 1,
+    "give only one of --on, --weeks and --sow"
 
 Options is cli.Cli {
-  climate as "CLIMATE", crops as "CROPS", crop as "--crop NAME"
+  climate as "CLIMATE", crops as "CROPS", crop as "--crop NAME", on as "--on MM-DD"
 }
 
 type BadInput { message: Text }
@@ -51,6 +55,14 @@ fn report_on(climate: Climate, crop: Crop, options: Options) -> Text {
     return report.daily(climate, crop, sow(climate, crop, options.lamp, start))
   }
 
+  if options.on is some(text) {
+    date = MonthDay.parse(text) else fail BadInput {
+      message: "--on takes a date that every year has, as MM-DD, and not {text}",
+    }
+
+    return report.yearly(climate, crop, date, sow_yearly(climate, crop, options.lamp, date))
+  }
+
   if options.weeks {
     return report.weekly(climate, crop, sow_weekly(climate, crop, options.lamp))
   }
@@ -60,7 +72,11 @@ fn report_on(climate: Climate, crop: Crop, options: Options) -> Text {
 
 fn run(options: Options) -> Text {
   climate = load(options.climate, parsing.parse_climate)
-  sections = chosen_crops(options).map(crop => report_on(climate, crop, options))
+  sections = chosen_crops(options)
+      .map(crop => report_on(climate, crop, options)) catch LessThanAYear(_) {
+    fail BadInput { message: "{options.climate.text()}: this report needs a year of records" }
+  }
+
   (sections + [report.assumptions(climate, options.lamp)]).join("\n")
 }
 

@@ -466,3 +466,81 @@ test "a plan that's ruled out for light says what lighting fails, and it does" w
     expect dim_plans >= 20
   })
 }
+
+// Days with a mean of 10 °C, and 12 mol of light in 12 hours.
+fn steady_days(count: Size, from: Str) -> List<Day> {
+  mild_days(count, from).map(day => Day { ..day, low: 8, high: 12 })
+}
+
+// A stage that three of those days complete.
+fn steady_stage(name: crops.Name) -> Stage {
+  Stage { name, base_temperature: 0, degree_days: 30, max_days: 10, killing_cold: 0 }
+}
+
+// Five years with frosty winters, a few odd nights and days, and three odd Octobers.
+fn five_years() -> List<Day> {
+  var days = steady_days(1826, from: "2021-01-01")
+  frosts = ["2021-06-10", "2021-07-10", "2022-05-04", "2023-06-10", "2023-10-05", "2024-02-29"]
+  for edit day in days {
+    today = "{day.date}"
+    if today[5..] >= "12-20" or today[5..] <= "01-10" { (day.low, day.high) = (-2, 2) }
+    if frosts.any(frost => frost == today) { (day.low, day.high) = (-1, 21) }
+    if today == "2024-07-10" or today == "2025-06-10" { day.high = 31 }
+    if "2022-10-01" <= today <= "2022-10-10" { day.light = 8 }
+    if "2024-10-05" <= today <= "2024-10-08" { (day.light, day.day_length) = (6, 11) }
+    if "2025-10-01" <= today <= "2025-10-10" { (day.low, day.high, day.day_length) = (6, 10, 13.5) }
+  }
+
+  days
+}
+
+fn with_cress(scene: fn()) {
+  stages = [
+    Stage { ..steady_stage("germination"), degree_days: 20, min_day_length: 12 },
+    Stage { ..steady_stage("leafing"), killing_heat: 30, min_light: 10, max_day_length: 16 },
+  ]
+  with_tool(() => {
+    write_file("years.csv", to_csv(five_years()))
+    write_file("cress.json", json.encode([Crop { name: "Cress", stages }]))
+    scene()
+  })
+}
+
+fn printed_for_years(text: Str, last_date: Str, lamp: Int = 200) -> CommandResult {
+  ending = "Days after {last_date} repeat the last recorded year.\n"
+  CommandResult { stdout: printed(text, lamp).stdout + ending }
+}
+
+test "--on lists a date's trials" with scenarios {
+  expected = """
+    Cress on Oct 4: passes in 4 of 5 years
+      2021-10-04  suitable    harvest 2021-10-08
+      2022-10-04  marginal    harvest 2022-10-08
+                              leafing: too little light (8 of 10 mol/m² a day); lengthen days to 15 h with 9 lamp hours
+      2023-10-04  unsuitable  germination: killing night (-1 °C on 2023-10-05)
+      2024-10-04  marginal    harvest 2024-10-08
+                              germination: days too short (11 h on 2024-10-05, needs 12); lengthen days to 12 h with 1 lamp hours
+                              leafing: too little light (6 of 10 mol/m² a day); lengthen days to 16 h, and add 0.75 h a day in daylight, with 17.25 lamp hours
+      2025-10-04  suitable    harvest 2025-10-10
+    """
+  with_cress(() => {
+    expect run_command("years.csv cress.json --on 10-04")
+      == printed_for_years(expected, "2025-12-31")
+  })
+}
+
+test "--on needs a calendar date and a year of records, and no other report" with scenarios {
+  with_cress(() => {
+    for text in ["02-29", "10-4", "2025-10-04"] {
+      expect run_command("years.csv cress.json --on {text}")
+        == refused("--on takes a date that every year has, as MM-DD, and not {text}")
+    }
+
+    expect run_command("days.csv cress.json --on 01-04")
+      == refused("days.csv: this report needs a year of records")
+    for other in ["--weeks", "--sow 2025-10-04"] {
+      expect run_command("years.csv cress.json --on 10-04 {other}")
+        == refused("give only one of --on, --weeks and --sow (see --help)")
+    }
+  })
+}

@@ -1,5 +1,6 @@
 // Puts the library's answers into words for a gardener.
 import printf
+import time
 import unicode
 import ./greenhouse/assessments { Assessment, best_verdict }
 import ./greenhouse/climate { Climate }
@@ -8,6 +9,7 @@ import ./greenhouse/growth { daily_warmth }
 import ./greenhouse/lamps { Lamp, Lighting, hours_in_daylight, lamp_hours }
 import ./greenhouse/limits { Shortage, ShortageKind }
 import ./greenhouse/sowings { Cause, Outcome, Sowing, StageRun, Verdict }
+import ./greenhouse/trials { MonthDay }
 import ./greenhouse/units { DegreeDays }
 
 // A crop's verdict, its sowing windows, and what rules out the other dates.
@@ -46,8 +48,19 @@ fn name_cause(climate: Climate, cause: Cause) -> Text {
 
 // Every weekly sowing, with the figures behind its verdict.
 pub fn weekly(climate: Climate, crop: Crop, weeks: [Sowing]) -> Text {
+  crop_heading(climate, crop, best_verdict(weeks)) + sowing_table(climate, crop, weeks)
+}
+
+// One date's trial in every year.
+pub fn yearly(climate: Climate, crop: Crop, date: MonthDay, trials: [Sowing]) -> Text {
+  passes = trials.count(trial => trial.verdict() != :unsuitable)
+  heading("{crop.name} on {name_date(date)}", "passes in {years(passes, trials.size)}")
+    + sowing_table(climate, crop, trials)
+}
+
+fn sowing_table(climate: Climate, crop: Crop, sowings: [Sowing]) -> Text {
   var rows = List<List<Text>>()
-  for sowing in weeks {
+  for sowing in sowings {
     var lines = List<Text>()
     if sowing.harvest_day() is some(day) { lines.push("harvest {climate.day(day).date}") }
     for at, run in sowing.runs {
@@ -64,12 +77,12 @@ pub fn weekly(climate: Climate, crop: Crop, weeks: [Sowing]) -> Text {
     for line in lines[1..] { rows.push(["", "", line]) }
   }
 
-  crop_heading(climate, crop, best_verdict(weeks)) + indented_table(rows)
+  indented_table(rows)
 }
 
 // One sowing, with a line for each growing day.
 pub fn daily(climate: Climate, crop: Crop, sowing: Sowing) -> Text {
-  var text = heading(crop, sowing.verdict().name)
+  var text = heading(crop.name, sowing.verdict().name)
   for at, run in sowing.runs {
     description = describe(climate, crop.stages[at], run.outcome)
     text += "\n{printf.replace_control_chars(description)}\n"
@@ -167,15 +180,21 @@ fn label(climate: Climate, shortage: ShortageKind) -> Text {
 // Part of a year can't condemn a crop, since the rest of it might suit.
 fn crop_heading(climate: Climate, crop: Crop, verdict: Verdict) -> Text {
   if verdict == :unsuitable and not climate.repeats() {
-    return heading(crop, "unsuitable so far (less than a year of records)")
+    return heading(crop.name, "unsuitable so far (less than a year of records)")
   }
 
-  heading(crop, verdict.name)
+  heading(crop.name, verdict.name)
 }
 
-fn heading(crop: Crop, verdict: Str) -> Text {
-  "{printf.replace_control_chars(crop.name)}: {verdict}\n"
+fn heading(subject: Str, verdict: Str) -> Text {
+  "{printf.replace_control_chars(subject)}: {verdict}\n"
 }
+
+fn name_date(date: MonthDay) -> Text {
+  "{time.month_names[date.month - 1].first_bytes(3)} {date.day}"
+}
+
+fn years(passes: Int, trials: Int) -> Text { "{passes} of {trials.with_noun("year", "years")}" }
 
 fn sowing_dates(climate: Climate, weeks: [Sowing]) -> Text {
   span(weeks.map(sowing => "{climate.day(sowing.start).date}"))

@@ -1,0 +1,64 @@
+// Tries one date of the calendar in every recorded year.
+import time { Date }
+import ./climate { Climate }
+import ./crops { Crop }
+import ./lamps { Lamp }
+import ./sowings { Sowing, sow }
+
+// Any year without a February 29.
+const common_year = 2001
+
+// One of the 365 dates that every year has.
+pub data MonthDay { month: time.Month, day: time.Day }
+  where day <= time.days_in_month(common_year, month)
+
+// Reads a date that's written as MM-DD.
+pub fn MonthDay.parse(text: Str) -> MonthDay? {
+  date = try Date.read("{common_year}-{text}")
+  MonthDay { month: date.month, day: date.day }
+}
+
+pub type LessThanAYear {}
+
+// Sows on this date in every year that records it, and returns those trials, oldest first.
+pub fn sow_yearly(climate: Climate, crop: Crop, lamp: Lamp, date: MonthDay) -> List<Sowing>
+    fails LessThanAYear {
+  claim succeeds == climate.repeats()
+  claim if succeeds { are_trials(result, climate, crop, lamp, date) }
+
+  if not climate.repeats() { fail LessThanAYear {} }
+  var trials = List<Sowing>()
+  for start, day in climate.records {
+    if day.date.month == date.month and day.date.day == date.day {
+      trials.push(sow(climate, crop, lamp, start))
+    }
+  }
+
+  trials
+}
+
+pub spec fn falls_on(day: Date, date: MonthDay) -> Bool {
+  day.month == date.month and day.day == date.day
+}
+
+// Whether these are the sowings on this date in all the years that record it, once each and in
+// order.
+pub spec fn are_trials(
+  trials: [Sowing],
+  climate: Climate,
+  crop: Crop,
+  lamp: Lamp,
+  date: MonthDay,
+) -> Bool {
+  (every trial in trials {
+    trial.start < climate.records.size
+      and falls_on(climate.records[trial.start].date, date)
+      and trial == sow(climate, crop, lamp, trial.start)
+  })
+    and (every start, day in climate.records {
+      if falls_on(day.date, date) {
+        any trial in trials { trial.start == start }
+      }
+    })
+    and (every at in 1..trials.size { trials[at - 1].start < trials[at].start })
+}
