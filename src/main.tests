@@ -511,7 +511,7 @@ fn printed_for_years(text: Str, last_date: Str, lamp: Int = 200) -> CommandResul
   CommandResult { stdout: printed(text, lamp).stdout + ending }
 }
 
-test "--on lists a date's trials" with scenarios {
+test "--on lists a date's trials, and then a timer for each stage that needs lamps" with scenarios {
   expected = """
     Cress on Oct 4: passes in 4 of 5 years
       2021-10-04  suitable    harvest 2021-10-08
@@ -522,6 +522,8 @@ test "--on lists a date's trials" with scenarios {
                               germination: days too short (11 h on 2024-10-05, needs 12); lengthen days to 12 h with 1 lamp hours
                               leafing: too little light (6 of 10 mol/m² a day); lengthen days to 16 h, and add 0.75 h a day in daylight, with 17.25 lamp hours
       2025-10-04  suitable    harvest 2025-10-10
+      Timer for germination: lengthen days to 12 h with 0 to 1 lamp hours
+      Timer for leafing: lengthen days to 16 h, and add 0.75 h a day in daylight, with 13 to 17.25 lamp hours
     """
   with_cress(() => {
     expect run_command("years.csv cress.json --on 10-04")
@@ -542,5 +544,44 @@ test "--on needs a calendar date and a year of records, and no other report" wit
       expect run_command("years.csv cress.json --on 10-04 {other}")
         == refused("give only one of --on, --weeks and --sow (see --help)")
     }
+  })
+}
+
+// A year and a half, so that the dates from July on have just one trial.
+fn with_five_crops(scene: fn()) {
+  var days = steady_days(546, from: "2025-01-01")
+  (days[68].low, days[68].high) = (4, 16)  // March 10
+  for april in 90..120 { days[april].day_length = 10 }
+  crops = [
+    Crop { name: "Kale", stages: [steady_stage("leafing")] },
+    Crop { name: "Basil", stages: [Stage { ..steady_stage("leafing"), killing_cold: 5 }] },
+    Crop { name: "Bean", stages: [Stage { ..steady_stage("flowering"), max_day_length: 11 }] },
+    Crop { name: "Melon", stages: [Stage { ..steady_stage("ripening"), base_temperature: 9 }] },
+    Crop { name: "Lettuce", stages: [Stage { ..steady_stage("leafing"), min_light: 13 }] },
+  ]
+  with_tool(() => {
+    write_file("years.csv", to_csv(days))
+    write_file("five.json", json.encode(crops))
+    scene()
+  })
+}
+
+test "with one trial, the timer is that trial's advice, and with no pass there's none"
+    with scenarios {
+  lettuce = """
+    Lettuce on Sep 7: passes in 1 of 1 year
+      2025-09-07  marginal  harvest 2025-09-09
+                            leafing: too little light (12 of 13 mol/m² a day); lengthen days to 13.5 h with 4.5 lamp hours
+      Timer for leafing: lengthen days to 13.5 h with 4.5 lamp hours
+    """
+  bean = """
+    Bean on Sep 7: passes in 0 of 1 year
+      2025-09-07  unsuitable  flowering: days too long (12 h on 2025-09-07, limit 11)
+    """
+  with_five_crops(() => {
+    expect run_command("years.csv five.json --on 09-07 --crop lettuce")
+      == printed_for_years(lettuce, "2026-06-30")
+    expect run_command("years.csv five.json --on 09-07 --crop bean --lamp 50")
+      == printed_for_years(bean, "2026-06-30", lamp: 50)
   })
 }

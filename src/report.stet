@@ -6,11 +6,12 @@ import ./greenhouse/assessments { Assessment, best_verdict }
 import ./greenhouse/climate { Climate }
 import ./greenhouse/crops { Crop, Stage }
 import ./greenhouse/growth { daily_warmth }
-import ./greenhouse/lamps { Lamp, Lighting, hours_in_daylight, lamp_hours }
+import ./greenhouse/lamps { Lamp, hours_in_daylight, lamp_hours }
 import ./greenhouse/limits { Shortage, ShortageKind }
 import ./greenhouse/sowings { Cause, Outcome, Sowing, StageRun, Verdict }
+import ./greenhouse/timers { set_timer }
 import ./greenhouse/trials { MonthDay }
-import ./greenhouse/units { DegreeDays }
+import ./greenhouse/units { DayLength, DegreeDays, Hours }
 
 // A crop's verdict, its sowing windows, and what rules out the other dates.
 pub fn summary(climate: Climate, crop: Crop, assessment: Assessment) -> Text {
@@ -35,8 +36,7 @@ fn window_row(climate: Climate, weeks: [Sowing], verdict: Verdict) -> List<Text>
   harvests = weeks.filter_map(sowing => sowing.harvest_day()).sorted()
   var details = "harvest {span(harvests.map(day => "{climate.day(day).date}"))}"
   if verdict == :marginal {
-    hours = weeks.map(sowing => sowing.lamp_hours()).sorted()
-    details += ", with {span(hours.map(each => number(each)))} lamp hours"
+    details += ", {with_lamp_hours(weeks.map(sowing => sowing.lamp_hours()))}"
   }
 
   ["sow", sowing_dates(climate, weeks), details]
@@ -51,11 +51,19 @@ pub fn weekly(climate: Climate, crop: Crop, weeks: [Sowing]) -> Text {
   crop_heading(climate, crop, best_verdict(weeks)) + sowing_table(climate, crop, weeks)
 }
 
-// One date's trial in every year.
+// One date's trial in every year, and a timer for each stage that needs lamps.
 pub fn yearly(climate: Climate, crop: Crop, date: MonthDay, trials: [Sowing]) -> Text {
   passes = trials.count(trial => trial.verdict() != :unsuitable)
+  var timers = List<List<Text>>()
+  for at, stage in crop.stages {
+    timer = set_timer(climate, trials, at) else continue
+    setting = advice(timer.day_length, timer.in_daylight, timer.total_hours)
+    timers.push(["Timer for {stage.name}: {setting}"])
+  }
+
   heading("{crop.name} on {name_date(date)}", "passes in {years(passes, trials.size)}")
     + sowing_table(climate, crop, trials)
+    + indented_table(timers)
 }
 
 fn sowing_table(climate: Climate, crop: Crop, sowings: [Sowing]) -> Text {
@@ -131,20 +139,25 @@ pub fn assumptions(climate: Climate, lamp: Lamp) -> Text {
 fn describe(climate: Climate, stage: Stage, outcome: Outcome) -> Text {
   match outcome {
     :met => "{stage.name}: within its limits"
-    :needs_lamps(shortage, lighting) => "{explain(climate, stage, shortage)}; {advice(lighting)}"
+    :needs_lamps(shortage, lighting) => "{explain(climate, stage, shortage)}; "
+      + advice(lighting.day_length, lighting.in_daylight, [lighting.total_hours])
     :ruled_out(shortage) if shortage is :too_little_light(_) => explain(climate, stage, shortage)
       + "; the lamp can't make it up in {number(stage.max_day_length)} h a day"
     :ruled_out(shortage) => explain(climate, stage, shortage)
   }
 }
 
-fn advice(lighting: Lighting) -> Text {
-  var text = "lengthen days to {number(lighting.day_length)} h"
-  if lighting.in_daylight > 0 {
-    text += ", and add {number(lighting.in_daylight)} h a day in daylight,"
+fn advice(day_length: DayLength, in_daylight: DayLength, total_hours: [Hours]) -> Text {
+  var text = "lengthen days to {number(day_length)} h"
+  if in_daylight > 0 {
+    text += ", and add {number(in_daylight)} h a day in daylight,"
   }
 
-  "{text} with {number(lighting.total_hours)} lamp hours"
+  "{text} {with_lamp_hours(total_hours)}"
+}
+
+fn with_lamp_hours(totals: [Hours]) -> Text {
+  "with {span(totals.sorted().map(hours => number(hours)))} lamp hours"
 }
 
 fn explain(climate: Climate, stage: Stage, shortage: Shortage) -> Text {

@@ -42,6 +42,15 @@ pub spec fn hours_of(days: [Day], target: DayLength, in_daylight: DayLength) -> 
   days.sum(day => lamp_hours(day, target).units + hours_in_daylight(day, in_daylight).units)
 }
 
+// How long the lamp runs over all these days, in daylight and outside it.
+pub fn total_hours(days: [Day], target: DayLength, in_daylight: DayLength) -> Hours {
+  claim result.units == hours_of(days, target, in_daylight)
+
+  Hours.units(
+    days.sum(day => lamp_hours(day, target).units + hours_in_daylight(day, in_daylight).units)
+  )
+}
+
 // Whether daylight and this many hundredths of a lamp hour add up to the stage's light, in µmol.
 pub spec fn is_bright_enough(stage: Stage, days: [Day], lamp: Lamp, hours: Int) -> Bool {
   light_of(days) * 10_000 + hours * 36 * lamp >= stage.min_light.units * 10_000 * days.size
@@ -147,10 +156,13 @@ fn try_lighting(
   }
 
   if days.any(day => max(day.day_length, target) < stage.min_day_length) { return none }
-  hours = days.sum(day => lamp_hours(day, target).units + hours_in_daylight(day, in_daylight).units)
+  hours = total_hours(days, target, in_daylight)
   shortfall = stage.min_light.units * days.size - days.sum(day => day.light.units)
-  if hours * seconds_per_hour_unit * lamp < shortfall * micromoles_per_mole_unit { return none }
-  Lighting { day_length: target, in_daylight, total_hours: Hours.units(hours) }
+  if hours.units * seconds_per_hour_unit * lamp < shortfall * micromoles_per_mole_unit {
+    return none
+  }
+
+  Lighting { day_length: target, in_daylight, total_hours: hours }
 }
 
 // When there's no suggestion, no other use of the lamp would do, even with different hours on each
