@@ -12,6 +12,16 @@ const common_year = 2001
 pub data MonthDay { month: time.Month, day: time.Day }
   where day <= time.days_in_month(common_year, month)
 
+pub const dates_per_year = 365
+
+// A date's place in the calendar, from 0 for January 1.
+pub type DateNumber = Int where 0 <= it < dates_per_year
+
+pub fn month_day(number: DateNumber) -> MonthDay {
+  date = Date.from_day_number(Date { year: common_year, month: 1, day: 1 }.day_number() + number)
+  MonthDay { month: date.month, day: date.day }
+}
+
 // Reads a date that's written as MM-DD.
 pub fn MonthDay.parse(text: Str) -> MonthDay? {
   date = try Date.read("{common_year}-{text}")

@@ -30,3 +30,12 @@ test "no other spelling of a date is read" {
   expect MonthDay.parse(each("", "10-8", "1-08", "+1-08", "10/08", "1008", "Oct 8")) is none
   expect MonthDay.parse(each(" 10-08", "10-08 ", "2026-10-08", "10-08T00:00:00Z")) is none
 }
+
+test "the numbers run through all the dates of the calendar, in order" {
+  var expected = List<MonthDay>()
+  for at, length in [31, 28, 31, 30, 31, 30, 31, 31, 30, 31, 30, 31] {
+    for day in 1..=length { expected.push(MonthDay { month: at + 1, day }) }
+  }
+
+  expect List.filled_by(dates_per_year, number => month_day(number)) == expected
+}
