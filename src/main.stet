@@ -5,9 +5,11 @@ import system
 import time { Date }
 import unicode
 import ./greenhouse/assessments { assess, sow_weekly }
+import ./greenhouse/calendars { plan_year }
 import ./greenhouse/climate { Climate }
 import ./greenhouse/crops { Crop }
 import ./greenhouse/lamps { Lamp }
+import ./greenhouse/outlooks { Odds, default_odds }
 import ./greenhouse/parsing
 import ./greenhouse/sowings { sow }
 import ./greenhouse/trials { LessThanAYear, MonthDay, sow_yearly }
@@ -21,10 +23,13 @@ data Options {
   crop: Text?,        // judge only the crop with this name
   weeks: Bool,        // list every weekly sowing, with the figures behind its verdict
   sow: Date?,         // follow a sowing on this date day by day, with each day's lamp hours
+  calendar: Bool,     // say when to sow, from every recorded year
+  odds: Odds?,        // the percentage of years that a risk on the calendar has to pass, or else 80
   on: Text?,          // try this date in every year, and say how to set the lamp's timer
 }
-  where [weeks, sow is not none, on is not none].count(is_given => is_given) <= 1,
-    "give only one of --on, --weeks and --sow"
+  where [calendar, weeks, sow is not none, on is not none].count(is_given => is_given) <= 1,
+    "give only one of --calendar, --on, --weeks and --sow",
+    calendar or odds is none, "--odds needs --calendar"
 
 Options is cli.Cli {
   climate as "CLIMATE", crops as "CROPS", crop as "--crop NAME", on as "--on MM-DD"
@@ -55,6 +60,11 @@ fn report_on(climate: Climate, crop: Crop, options: Options) -> Text {
     return report.daily(climate, crop, sow(climate, crop, options.lamp, start))
   }
 
+  if options.calendar {
+    calendar = plan_year(climate, crop, options.lamp, options.odds else default_odds)
+    return report.sowing_calendar(climate, crop, calendar)
+  }
+
   if options.on is some(text) {
     date = MonthDay.parse(text) else fail BadInput {
       message: "--on takes a date that every year has, as MM-DD, and not {text}",
@@ -72,8 +82,8 @@ fn report_on(climate: Climate, crop: Crop, options: Options) -> Text {
 
 fn run(options: Options) -> Text {
   climate = load(options.climate, parsing.parse_climate)
-  sections = chosen_crops(options)
-      .map(crop => report_on(climate, crop, options)) catch LessThanAYear(_) {
+  crops = chosen_crops(options)
+  sections = crops.map(crop => report_on(climate, crop, options)) catch LessThanAYear(_) {
     fail BadInput { message: "{options.climate.text()}: this report needs a year of records" }
   }
 

@@ -3,14 +3,16 @@ import printf
 import time
 import unicode
 import ./greenhouse/assessments { Assessment, best_verdict }
+import ./greenhouse/calendars { Calendar, Line }
 import ./greenhouse/climate { Climate }
 import ./greenhouse/crops { Crop, Stage }
 import ./greenhouse/growth { daily_warmth }
 import ./greenhouse/lamps { Lamp, hours_in_daylight, lamp_hours }
 import ./greenhouse/limits { Shortage, ShortageKind }
+import ./greenhouse/outlooks { Kind }
 import ./greenhouse/sowings { Cause, Outcome, Sowing, StageRun, Verdict }
 import ./greenhouse/timers { set_timer }
-import ./greenhouse/trials { MonthDay }
+import ./greenhouse/trials { MonthDay, month_day }
 import ./greenhouse/units { DayLength, DegreeDays, Hours }
 
 // A crop's verdict, its sowing windows, and what rules out the other dates.
@@ -49,6 +51,40 @@ fn name_cause(climate: Climate, cause: Cause) -> Text {
 // Every weekly sowing, with the figures behind its verdict.
 pub fn weekly(climate: Climate, crop: Crop, weeks: [Sowing]) -> Text {
   crop_heading(climate, crop, best_verdict(weeks)) + sowing_table(climate, crop, weeks)
+}
+
+// When to sow in any year, and how often that has worked.
+pub fn sowing_calendar(climate: Climate, crop: Crop, calendar: Calendar) -> Text {
+  rows = calendar.lines().sorted_by(line => group(line.kind).0).map(line => {
+    dates = span([name_date(month_day(line.first)), name_date(month_day(line.last))])
+    row: List<Text> = [group(line.kind).1, dates, line_details(climate, calendar, line)]
+    row
+  })
+
+  heading(crop.name, calendar.verdict().name) + indented_table(rows)
+}
+
+// Where a kind's lines come in the calendar, and the word that starts them.
+fn group(kind: Kind) -> (Int, Text) {
+  match kind {
+    :sow | :sow_with_lamps => (1, "sow")
+    :risk(_) => (2, "risk")
+    :avoid(_) => (3, "not")
+  }
+}
+
+fn line_details(climate: Climate, calendar: Calendar, line: Line) -> Text {
+  if line.kind is :avoid(cause) { return name_cause(climate, cause) }
+  worst = calendar.outlooks[calendar.worst_date(line)]
+  harvests = calendar.harvests(line)
+  days = harvests.map(harvest => harvest.day).sorted()
+  hours = harvests.map(harvest => harvest.lamp_hours)
+
+  var details = years(worst.harvests.size, worst.years)
+  details += ", harvest on day {span(days.map(day => "{day}"))}"
+  if hours.any(total => total > 0) { details += ", {with_lamp_hours(hours)}" }
+  if line.kind is :risk(cause) { details += "; {name_cause(climate, cause)}" }
+  details
 }
 
 // One date's trial in every year, and a timer for each stage that needs lamps.

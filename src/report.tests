@@ -197,3 +197,16 @@ test "a name can't forge a line of a report, or send the terminal a command" {
     + daily(climate, crop, assessment.weeks[0])
   expect not text.contains("\n  sow") and not text.contains("\u{1b}")
 }
+
+test "nor can it in a calendar, or in a timer's line" {
+  name = "x\n  forged\u{1b}[2J"
+  var days = mild_days(365).map(day => Day { ..day, light: 9 })
+  days[100].low = -1
+  climate = Climate.new(days)
+  crop = Crop { name, stages: [Stage { ..leafing(), name }] }
+  on = month_day(0)
+  text = sowing_calendar(climate, crop, calendars.plan_year(climate, crop, 200))
+    + yearly(climate, crop, on, trials.sow_yearly(climate, crop, 200, on))
+  expect text.contains("Timer for x") and text.contains("killing night")
+  expect not text.contains("\n  forged") and not text.contains("\u{1b}")
+}
