@@ -1,6 +1,6 @@
 import random
 import ./greenhouse/climate { Day }
-import ./greenhouse/samples { date, leafing, mild_days, random_crop, random_records }
+import ./greenhouse/samples { date, leafing, mild_days, random_crop, random_records, random_years }
 
 test "each shortage is given with its own figures" {
   climate = Climate.new(mild_days(1))
@@ -209,4 +209,110 @@ test "nor can it in a calendar, or in a timer's line" {
     + yearly(climate, crop, on, trials.sow_yearly(climate, crop, 200, on))
   expect text.contains("Timer for x") and text.contains("killing night")
   expect not text.contains("\n  forged") and not text.contains("\u{1b}")
+}
+
+// A date such as "Apr" and "7", as a month and a day.
+fn read_date(month: Str, day: Str) -> (Int, Int) {
+  at = time.month_names.find_where(name => name.starts_with(month)) else panic("not a month")
+  (at + 1, day.to_int() else panic("not a day"))
+}
+
+// Sows on each recorded date that a printed `sow` line includes, and returns how many need lamps.
+fn sow_throughout_calendar(seed: u32) -> Int {
+  var rng = random.new(seed), lit = 0
+  climate = Climate.new(random_years(edit rng))
+  crop = random_crop(edit rng)
+  lamp = 25 * (1 + rng.below(10))
+  calendar = calendars.plan_year(climate, crop, lamp, 1 + rng.below(100))
+  for line in sowing_calendar(climate, crop, calendar).lines() {
+    words = line.words().list()
+    if words[0] != "sow" { continue }
+    first = read_date(words[1], words[2])
+    last = if words[3] == "to" { read_date(words[4], words[5]) } else { first }
+    for start, day in climate.records {
+      today = (Int(day.date.month), Int(day.date.day))
+      is_included = if first <= last { first <= today <= last } else { not (last < today < first) }
+      if not is_included or today == (2, 29) { continue }
+      verdict = sowings.sow(climate, crop, lamp, start).verdict()
+      expect verdict == :suitable or (verdict == :marginal and line.ends_with("lamp hours"))
+      if verdict == :marginal { lit += 1 }
+    }
+  }
+
+  lit
+}
+
+test "every date on a printed sow line passes in every year, with lamps only if it says so" (
+  seed: u32,
+) {
+  _ = sow_throughout_calendar(seed)
+}
+
+// The number that follows these words, in hundredths.
+fn figure_after(line: Str, words: Str) -> Int? {
+  rest = try line.cut_text(words).1
+  (Hours.read(rest.cut(' ').0) else panic("not a number")).units
+}
+
+// Runs the printed timers in each trial that passes, and returns how many also run in daylight.
+fn follow_timers(seed: u32) -> Int {
+  var rng = random.new(seed), in_daylight = 0
+  climate = Climate.new(random_years(edit rng))
+  var crop = random_crop(edit rng)
+  for at, edit stage in crop.stages { stage.name = "stage {at}" }
+  lamp = 25 * (1 + rng.below(10))
+  for _ in 0..20 {
+    on = month_day(rng.below(365))
+    sown = trials.sow_yearly(climate, crop, lamp, on)
+    lines = yearly(climate, crop, on, sown).lines()
+    passing = sown.filter(trial => trial.verdict() != :unsuitable)
+    expect figure_after(lines[0], "passes in ") == 100 * passing.size
+    for at, stage in crop.stages {
+      timer = lines.first_where(line => line.starts_with("  Timer for {stage.name}:")) else ""
+      target = figure_after(timer, "lengthen days to ") else 0
+      by_day = figure_after(timer, "and add ") else 0
+      totals = passing.map(trial => {
+        run_timer(
+          stage,
+          climate.days(trial.runs[at].start, trial.runs[at].end),
+          lamp,
+          target,
+          by_day,
+        )
+      })
+
+      if timer.is_empty() { continue }
+      hours = timer.cut_text(" with").1 else panic("a timer has lamp hours")
+      least = figure_after(hours, " ")
+      expect (least, figure_after(hours, " to ") else least) == (totals.min(), totals.max())
+      if by_day > 0 { in_daylight += 1 }
+    }
+  }
+
+  in_daylight
+}
+
+// Checks that the stage gets its light and keeps to its day lengths, and returns the lamp hours.
+fn run_timer(stage: Stage, days: [Day], lamp: Int, target: Int, by_day: Int) -> Int {
+  var total = 0
+  for day in days {
+    by_night = max(target - day.day_length.units, 0)
+    expect stage.min_day_length.units
+      <= day.day_length.units + by_night
+      <= stage.max_day_length.units
+    total += by_night + min(by_day, day.day_length.units)
+  }
+
+  expect days.sum(day => day.light.units) * 10_000 + total * 36 * lamp
+    >= stage.min_light.units * 10_000 * days.size
+  total
+}
+
+test "the printed timers get every passing trial through, within its day lengths" (seed: u32) {
+  _ = follow_timers(seed)
+}
+
+test "the random years have sow lines with lamps, and timers that run in daylight" {
+  expect List.filled_by(20, seed => sow_throughout_calendar(u32(seed))).sum() >= 200
+  expect List.filled_by(20, seed => follow_timers(u32(seed))).sum() >= 20
 }

@@ -3,10 +3,12 @@
 import random
 import time { Date }
 import ./assessments { assess }
+import ./calendars { plan_year }
 import ./climate { Climate, Day }
 import ./crops { Crop, Stage }
-import ./samples { random_crop, random_records }
-import ./sowings { Outcome, Verdict }
+import ./outlooks { Kind }
+import ./samples { random_crop, random_records, random_years }
+import ./sowings { Cause, Outcome, Verdict }
 
 // A stage's first day, the day after its last, and how it went.
 type Entry = (Int, Int, Text)
@@ -165,4 +167,100 @@ test "the comparison reaches every outcome, and short days alone never rule a so
   for seed in 0..100 { kinds.add_all(compare_with_model(u32(seed))) }
   expect kinds.keys().sorted().join(" ")
     == "cool dark daylight frost heat lamps long met unrecorded"
+}
+
+// A date's kind, with its cause, how many trials it has, and each passing one's days and lamp
+// hours.
+data ModelDate { kind: Text, years: Int, harvests: List<(Int, Int)> }
+
+// A line's first and last date, its kind, its count, and all its harvests.
+type ModelLine = (Int, Int, Text, (Int, Int), List<(Int, Int)>)
+
+fn model_date(records: [Day], crop: Crop, lamp: Int, odds: Int, date: Date) -> ModelDate {
+  var harvests = List<(Int, Int)>(), causes = List<Text>()
+  for year in records[0].date.year..=records[records.size - 1].date.year {
+    sown = time.days_between(records[0].date, Date { ..date, year })
+    if not (0 <= sown < records.size) { continue }
+    entries = model_sowing(records, crop, lamp, sown)
+    (_, harvest_day, hundredths) = model_totals(entries)
+    if harvest_day is some(last) {
+      harvests.push((last + 1 - sown, hundredths))
+    } else {
+      causes.push("{crop.stages[entries.size - 1].name} {entries[entries.size - 1].2}")
+    }
+  }
+
+  years = harvests.size + causes.size
+  var kind = if harvests.any(harvest => harvest.1 > 0) { "lamps" } else { "sow" }
+  if causes.reversed().max_by(cause => causes.count(other => other == cause)) is some(cause) {
+    kind = if harvests.size * 100 / years >= odds { "risk {cause}" } else { "not {cause}" }
+  }
+
+  ModelDate { kind, years, harvests }
+}
+
+// Starts a line at each date that differs from the day before, and follows it round the year.
+fn model_lines(dates: [ModelDate]) -> List<ModelLine> {
+  var firsts = List
+    .filled_by(365, date => Int(date))
+    .filter(date => dates[date].kind != dates[(date + 364) % 365].kind)
+  if firsts.is_empty() { firsts.push(0) }
+  firsts.map(first => {
+    var run = List<ModelDate>()
+    while run.size < 365 and dates[(first + run.size) % 365].kind == dates[first].kind {
+      run.push(dates[(first + run.size) % 365])
+    }
+
+    // Any number of years up to six divides 60.
+    worst = run.sorted_by(date => (60 * date.harvests.size / date.years, date.years))[0]
+    count = (Int(worst.harvests.size), worst.years)
+    (first, (first + run.size - 1) % 365, worst.kind, count, run.flat_map(date => date.harvests))
+  })
+}
+
+fn describe_kind(kind: Kind) -> Text {
+  match kind {
+    :sow => "sow"
+    :sow_with_lamps => "lamps"
+    :risk(cause) => "risk {describe_cause(cause)}"
+    :avoid(cause) => "not {describe_cause(cause)}"
+  }
+}
+
+fn describe_cause(cause: Cause) -> Text {
+  "{cause.stage} {["frost", "heat", "cool", "long", "unrecorded", "dark", "short"][Int(cause.shortage)]}"
+}
+
+// Returns the kinds of line that came up.
+fn compare_calendar_with_model(seed: u32) -> Set<Text> {
+  var rng = random.new(seed)
+  records = random_years(edit rng)
+  var crop = random_crop(edit rng)
+  for edit stage in crop.stages { stage.name = ["leafing", "flowering"][rng.below(2)] }
+  (lamp, odds) = (25 * (1 + rng.below(10)), [1, 50, 66, 67, 75, 80, 100][rng.below(7)])
+  calendar = plan_year(Climate.new(records), crop, lamp, odds)
+  actual: List<ModelLine> = calendar.lines().map(line => {
+    worst = calendar.outlooks[calendar.worst_date(line)]
+    count = (Int(worst.harvests.size), Int(worst.years))
+    harvests = calendar.harvests(line).map(harvest => (harvest.day, harvest.lamp_hours.units))
+    (Int(line.first), Int(line.last), describe_kind(line.kind), count, harvests)
+  })
+
+  year = Date { year: 2027, month: 1, day: 1 }.through(Date { year: 2027, month: 12, day: 31 })
+  expected = model_lines(year.map(date => model_date(records, crop, lamp, odds, date)))
+  expect actual == expected
+
+  var kinds = Set.of(expected.map(line => "{line.2.cut(' ').0}"))
+  if expected.any(line => line.0 > line.1) { kinds.add("wrapped") }
+  kinds
+}
+
+test "every line of a calendar matches the model" (seed: u32) {
+  _ = compare_calendar_with_model(seed)
+}
+
+test "the calendars that are compared have every kind of line" {
+  var kinds = Set<Text>()
+  for seed in 0..10 { kinds.add_all(compare_calendar_with_model(u32(seed))) }
+  expect kinds.keys().sorted().join(" ") == "lamps not risk sow wrapped"
 }

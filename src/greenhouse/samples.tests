@@ -67,6 +67,23 @@ pub fn random_records(edit rng: Rng) -> List<Day> {
   records
 }
 
+// From one to five years of mild days, with spells of other weather, so that the years differ.
+pub fn random_years(edit rng: Rng) -> List<Day> {
+  first_day = ["01-01", "02-28", "03-01", "07-15"][rng.below(4)]
+  var records = mild_days(366 + rng.below(1500), from: "{2021 + rng.below(4)}-{first_day}")
+  for _ in 0..rng.below(60) {
+    start = rng.below(records.size)
+    low = Celsius(rng.below(25) - 6)
+    high = low + Celsius(rng.below(20))
+    (light, day_length) = (Moles.units(90 * rng.below(15)), Hours.units(10 * rng.below(161)))
+    for number in start..min(start + 1 + rng.below(30), records.size) {
+      records[number] = Day { date: records[number].date, low, high, light, day_length }
+    }
+  }
+
+  records
+}
+
 fn random_stage(edit rng: Rng) -> Stage {
   Stage {
     name: "growing",
