@@ -40,11 +40,24 @@ pub fn Sowing.harvest_day(self) -> Size? {
 
 // Takes the crop that was sown, and returns none if the sowing passes.
 pub fn Sowing.cause(self, crop: Crop) -> Cause? {
-  require 1 <= @runs.size <= crop.stages.size
+  require @runs.size <= crop.stages.size
 
-  last = @runs.size - 1
-  :ruled_out(shortage) = @runs[last].outcome else return none
-  Cause { stage: crop.stages[last].name, shortage: shortage.kind() }
+  claim (result is not none) == (@verdict() == :unsuitable)
+  claim if result is some(cause) {
+    any at, run in @runs {
+      run.outcome is :ruled_out(shortage)
+        and cause.shortage == shortage.kind()
+        and cause.stage == crop.stages[at].name
+    }
+  }
+
+  for at, run in @runs {
+    if run.outcome is :ruled_out(shortage) {
+      return Cause { stage: crop.stages[at].name, shortage: shortage.kind() }
+    }
+  }
+
+  none
 }
 
 // The lamp hours of all the stages together.
