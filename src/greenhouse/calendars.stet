@@ -3,8 +3,8 @@ import ./climate { Climate }
 import ./crops { Crop }
 import ./lamps { Lamp }
 import ./outlooks { Harvest, Kind, Odds, Outlook, default_odds, weigh }
-import ./sowings { Verdict }
-import ./trials { DateNumber, LessThanAYear, dates_per_year, month_day, sow_yearly }
+import ./sowings { Verdict, sow }
+import ./trials { DateNumber, LessThanAYear, dates_per_year, falls_on, month_day, sow_yearly }
 
 // There's an outlook for each date, by its number.
 pub data Calendar { outlooks: List<Outlook> } where outlooks.size == dates_per_year
@@ -25,12 +25,15 @@ pub fn plan_year(climate: Climate, crop: Crop, lamp: Lamp, odds: Odds = default_
   claim succeeds == climate.repeats()
   claim if succeeds {
     every date, outlook in result.outlooks {
-      outlook == weigh(sow_yearly(climate, crop, lamp, month_day(date)), crop, odds)
+      yearly = sow_yearly(climate, crop, lamp, month_day(date))
+      weigh(yearly, crop, odds) returns _ and outlook == weigh(yearly, crop, odds)
     }
   }
 
   var outlooks = List<Outlook>()
   for date in 0..dates_per_year {
+    invariant date == 0 or climate.repeats()
+
     outlooks.push(weigh(sow_yearly(climate, crop, lamp, month_day(date)), crop, odds))
   }
 
@@ -74,6 +77,16 @@ pub fn Calendar.lines(self) -> List<Line> {
 
   var lines = List<Line>()
   for date, outlook in @outlooks {
+    invariant if lines.last() is some(line) { line.last + 1 == date } else { date == 0 }
+    invariant every line in lines {
+      line.first <= line.last < date
+        and every number in line.first..=line.last { @outlooks[number].kind == line.kind }
+    }
+
+    invariant every line in lines {
+      line.last + 1 == date or @outlooks[line.last + 1].kind != line.kind
+    }
+
     if edit lines.last() is some(line) and line.kind == outlook.kind {
       line.last = date
     } else {
@@ -97,7 +110,12 @@ pub fn Line.dates(self) -> List<DateNumber> {
   }
 
   count = (@last - @first).floor_mod(dates_per_year) + 1
-  List.filled_by(count, offset => (@first + offset) % dates_per_year)
+  dates: List<DateNumber> = List.filled_by(count, offset => (@first + offset) % dates_per_year)
+  prove every date in 0..365 {
+    if covers(self, date) { dates[(date - @first).floor_mod(365)] == date }
+  }
+
+  dates
 }
 
 // The line's date with the lowest share of passes, and then the fewest trials.
@@ -108,7 +126,19 @@ pub fn Calendar.worst_date(self, line: Line) -> DateNumber {
   }
 
   var worst = line.first
-  for date in line.dates() {
+  dates = line.dates()
+  for at, date in dates {
+    invariant covers(line, worst)
+    invariant every seen in dates[..at] { not is_worse(@outlooks[seen], @outlooks[worst]) }
+
+    prove every seen in dates[..at] {
+      if is_worse(@outlooks[date], @outlooks[worst]) {
+        not is_worse(@outlooks[seen], @outlooks[date])
+      }
+    } by {
+      worse_is_transitive(@outlooks[seen], @outlooks[date], @outlooks[worst])
+    }
+
     if is_worse(@outlooks[date], @outlooks[worst]) { worst = date }
   }
 
@@ -117,11 +147,41 @@ pub fn Calendar.worst_date(self, line: Line) -> DateNumber {
 
 fn is_worse(outlook: Outlook, other: Outlook) -> Bool {
   // The shares are compared over a common denominator.
-  (outlook.harvests.size * other.years, outlook.years)
-    < (other.harvests.size * outlook.years, other.years)
+  (i128(outlook.harvests.size) * other.years, outlook.years)
+    < (i128(other.harvests.size) * outlook.years, other.years)
+}
+
+proof fn worse_is_transitive(first: Outlook, second: Outlook, third: Outlook) {
+  claim if is_worse(first, second) and is_worse(second, third) { is_worse(first, third) }
 }
 
 // The harvests of all the line's passing trials.
 pub fn Calendar.harvests(self, line: Line) -> List<Harvest> {
   line.dates().flat_map(date => @outlooks[date].harvests)
+}
+
+// No bad year is averaged away. A sowing on any date of a `sow` line passes in every year that
+// records it, and needs no lamps unless the line says so.
+pub proof fn a_date_to_sow_passes_every_year(
+  climate: Climate,
+  crop: Crop,
+  lamp: Lamp,
+  odds: Odds,
+  line: Line,
+  date: DateNumber,
+  start: Size,
+) {
+  require climate.repeats()
+  require plan_year(climate, crop, lamp, odds).lines().has(line) and covers(line, date)
+  require start < climate.records.size and falls_on(climate.records[start].date, month_day(date))
+
+  spec verdict = sow(climate, crop, lamp, start).verdict()
+
+  claim if line.kind == :sow { verdict == :suitable }
+  claim if line.kind == :sow_with_lamps { verdict != :unsuitable }
+
+  yearly = sow_yearly(climate, crop, lamp, month_day(date))
+  prove plan_year(climate, crop, lamp, odds).outlooks[date].kind == line.kind
+  prove weigh(yearly, crop, odds).kind == line.kind
+  prove yearly.has(sow(climate, crop, lamp, start))
 }

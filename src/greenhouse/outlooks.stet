@@ -17,6 +17,7 @@ pub data Harvest { day: Int, lamp_hours: Hours }
 
 // A date has a trial in each of `years`, and a harvest for each of those that passes.
 pub data Outlook { kind: Kind, years: Size, harvests: List<Harvest> }
+  where years > 0 and harvests.size <= years
 
 pub spec fn passes(trials: [Sowing]) -> Int {
   trials.count(trial => trial.verdict() != :unsuitable)
@@ -24,6 +25,7 @@ pub spec fn passes(trials: [Sowing]) -> Int {
 
 // Takes a date's trials, oldest first, and the crop that was sown.
 pub fn weigh(trials: [Sowing], crop: Crop, odds: Odds) -> Outlook {
+  require trials.size > 0
   require every trial in trials { 1 <= trial.runs.size <= crop.stages.size }
 
   claim result.years == trials.size and result.harvests.size == passes(trials)
@@ -66,7 +68,15 @@ fn commonest(causes: [Cause]) -> Cause? {
   claim if result is some(cause) { is_commonest(cause, causes) } else { causes.is_empty() }
 
   var counts = Map<Cause, Int>(), leader: Cause? = none, most = 0
-  for cause in causes {
+  for at, cause in causes {
+    invariant every other: Cause { (counts.get(other) else 0) == times(other, causes[..at]) }
+    invariant every other: Cause { times(other, causes[..at]) <= most }
+    invariant if leader is some(best) {
+      is_commonest(best, causes[..at]) and most == times(best, causes[..at])
+    } else {
+      at == 0 and most == 0
+    }
+
     edit count = counts.get_or_insert(cause, 0)
     count += 1
 

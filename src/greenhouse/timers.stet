@@ -1,7 +1,10 @@
 // Finds the one setting of the lamp's timer that gets a stage through every year that can pass.
-import ./climate { Climate }
-import ./lamps { hours_of }
-import ./sowings { Sowing, StageRun }
+import ./climate { Climate, Day }
+import ./crops { Crop, Stage }
+import ./lamps { Lamp, hours_of, is_enough, lamp_hours }
+import ./limits { has_enough_daylight, meets_hard_limits }
+import ./sowings { Outcome, Sowing, StageRun, is_justified, is_sound }
+import ./trials { MonthDay, sow_yearly }
 import ./units { DayLength, Hours }
 
 // It's set as a Lighting is. `total_hours` has what it would run in each passing trial, in order.
@@ -49,4 +52,63 @@ pub spec fn passing_runs(trials: [Sowing], stage: Size) -> [StageRun] {
   require every trial in trials { trial.verdict() == :unsuitable or stage < trial.runs.size }
 
   trials.filter(trial => trial.verdict() != :unsuitable).map(trial => trial.runs[stage])
+}
+
+// With the timer set, or the lamp off if there's none, a trial that passes still meets all of the
+// stage's limits, and has no day that's longer than its maximum.
+pub proof fn a_timer_suits_every_passing_trial(
+  climate: Climate,
+  crop: Crop,
+  lamp: Lamp,
+  date: MonthDay,
+  trial: Sowing,
+  at: Size,
+) {
+  require climate.repeats() and at < crop.stages.size
+  require sow_yearly(climate, crop, lamp, date).has(trial) and trial.verdict() != :unsuitable
+  require set_timer(climate, sow_yearly(climate, crop, lamp, date), at) returns _
+
+  spec timer = set_timer(climate, sow_yearly(climate, crop, lamp, date), at)
+  spec stage = crop.stages[at]
+  spec days = climate.days(trial.runs[at].start, trial.runs[at].end)
+
+  claim meets_hard_limits(stage, days)
+  claim if timer is some(setting) {
+    is_enough(stage, days, lamp, setting.day_length, setting.in_daylight) and every day in days {
+      day.day_length + lamp_hours(day, setting.day_length) <= stage.max_day_length
+    }
+  } else {
+    has_enough_daylight(stage, days)
+  }
+
+  yearly = sow_yearly(climate, crop, lamp, date)
+  runs = passing_runs(yearly, at)
+  run = trial.runs[at]
+  prove runs.has(run)
+  prove is_justified(run.outcome, stage, days, lamp) and run.outcome is not :ruled_out(_)
+  prove every other in yearly {
+    if other.verdict() != :unsuitable { is_sound(other.runs[at], climate, stage, lamp) }
+  }
+
+  prove every other in runs { is_sound(other, climate, stage, lamp) }
+  if timer is some(setting) {
+    prove setting.day_length <= stage.max_day_length
+    a_longer_setting_is_enough(run.outcome, stage, days, lamp, setting)
+  }
+}
+
+// More light never hurts.
+proof fn a_longer_setting_is_enough(
+  outcome: Outcome,
+  stage: Stage,
+  days: [Day],
+  lamp: Lamp,
+  timer: Timer,
+) {
+  require is_justified(outcome, stage, days, lamp) and outcome is not :ruled_out(_)
+  require if outcome is :needs_lamps(_, advised) {
+    advised.day_length <= timer.day_length and advised.in_daylight <= timer.in_daylight
+  }
+
+  claim is_enough(stage, days, lamp, timer.day_length, timer.in_daylight)
 }

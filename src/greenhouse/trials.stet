@@ -1,6 +1,6 @@
 // Tries one date of the calendar in every recorded year.
 import time { Date }
-import ./climate { Climate }
+import ./climate { Climate, days_in_year_ending }
 import ./crops { Crop }
 import ./lamps { Lamp }
 import ./sowings { Sowing, sow }
@@ -34,9 +34,12 @@ pub type LessThanAYear {}
 pub fn sow_yearly(climate: Climate, crop: Crop, lamp: Lamp, date: MonthDay) -> List<Sowing>
     fails LessThanAYear {
   claim succeeds == climate.repeats()
-  claim if succeeds { are_trials(result, climate, crop, lamp, date) }
+  claim if succeeds {
+    result.size > 0 and are_trials(result, climate, crop, lamp, date)
+  }
 
   if not climate.repeats() { fail LessThanAYear {} }
+  proof a_year_records_every_date(climate, date)
   var trials = List<Sowing>()
   for start, day in climate.records {
     if day.date.month == date.month and day.date.day == date.day {
@@ -71,4 +74,21 @@ pub spec fn are_trials(
       }
     })
     and (every at in 1..trials.size { trials[at - 1].start < trials[at].start })
+}
+
+proof fn a_year_records_every_date(climate: Climate, date: MonthDay) {
+  require climate.repeats()
+
+  claim any day in climate.records { falls_on(day.date, date) }
+
+  last = climate.last_date()
+  is_past = date.month < last.month or (date.month == last.month and date.day <= last.day)
+  year = if is_past { last.year } else { last.year - 1 }
+  prove year >= 0
+  latest = Date { year, month: date.month, day: date.day }
+  before_last = time.epoch_day(last) - time.epoch_day(latest)
+  prove 0 <= before_last < days_in_year_ending(last)
+  at = climate.records.size - 1 - before_last
+  time.epoch_day_round_trip(climate.records[at].date)
+  prove climate.records[at].date == latest
 }
