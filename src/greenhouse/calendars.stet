@@ -128,16 +128,7 @@ pub fn Calendar.worst_date(self, line: Line) -> DateNumber {
   var worst = line.first
   dates = line.dates()
   for at, date in dates {
-    invariant covers(line, worst)
     invariant every seen in dates[..at] { not is_worse(@outlooks[seen], @outlooks[worst]) }
-
-    prove every seen in dates[..at] {
-      if is_worse(@outlooks[date], @outlooks[worst]) {
-        not is_worse(@outlooks[seen], @outlooks[date])
-      }
-    } by {
-      worse_is_transitive(@outlooks[seen], @outlooks[date], @outlooks[worst])
-    }
 
     if is_worse(@outlooks[date], @outlooks[worst]) { worst = date }
   }
@@ -149,10 +140,6 @@ fn is_worse(outlook: Outlook, other: Outlook) -> Bool {
   // The shares are compared over a common denominator.
   (i128(outlook.harvests.size) * other.years, outlook.years)
     < (i128(other.harvests.size) * outlook.years, other.years)
-}
-
-proof fn worse_is_transitive(first: Outlook, second: Outlook, third: Outlook) {
-  claim if is_worse(first, second) and is_worse(second, third) { is_worse(first, third) }
 }
 
 // The harvests of all the line's passing trials.

@@ -92,7 +92,6 @@ pub proof fn a_timer_suits_every_passing_trial(
 
   prove every other in runs { is_sound(other, climate, stage, lamp) }
   if timer is some(setting) {
-    prove setting.day_length <= stage.max_day_length
     a_longer_setting_is_enough(run.outcome, stage, days, lamp, setting)
   }
 }

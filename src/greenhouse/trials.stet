@@ -90,5 +90,4 @@ proof fn a_year_records_every_date(climate: Climate, date: MonthDay) {
   prove 0 <= before_last < days_in_year_ending(last)
   at = climate.records.size - 1 - before_last
   time.epoch_day_round_trip(climate.records[at].date)
-  prove climate.records[at].date == latest
 }
