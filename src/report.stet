@@ -243,7 +243,9 @@ fn name_date(date: MonthDay) -> Text {
   "{time.month_names[date.month - 1].first_bytes(3)} {date.day}"
 }
 
-fn years(passes: Int, trials: Int) -> Text { "{passes} of {trials.with_noun("year", "years")}" }
+fn years(passes: Int, trials: Int) -> Text {
+  "{passes} of {trials} {if trials == 1 { "year" } else { "years" }}"
+}
 
 fn sowing_dates(climate: Climate, weeks: [Sowing]) -> Text {
   span(weeks.map(sowing => "{climate.day(sowing.start).date}"))

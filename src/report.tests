@@ -316,3 +316,7 @@ test "the random years have sow lines with lamps, and timers that run in dayligh
   expect List.filled_by(20, seed => sow_throughout_calendar(u32(seed))).sum() >= 200
   expect List.filled_by(20, seed => follow_timers(u32(seed))).sum() >= 20
 }
+
+test "both figures in a count of years are written the same way" {
+  expect years(1000, 1000) == "1000 of 1000 years"
+}

@@ -34,3 +34,12 @@ END
 { head -n 1 century.csv; tail -n 3652 century.csv; } > decade.csv
 "$PROGRAM" decade.csv slow.json > out
 grep -q '^  sow  2017-01-01 to 2026-12-27 .* lamp hours$' out
+
+# A calendar sows on every date too, and --on has a trial in each year.
+"$PROGRAM" century.csv crops.json --calendar > out
+grep -q '^  sow  Apr 10 to Jun 19  100 of 100 years, ' out
+"$PROGRAM" decade.csv slow.json --calendar > out
+grep -q '^  sow  Jan 1 to Dec 31  10 of 10 years, .* lamp hours$' out
+"$PROGRAM" century.csv slow.json --on 02-28 > out
+grep -qF 'Oak on Feb 28: passes in 100 of 100 years' out
+grep -q '^  Timer for growing: .* in daylight, with .* lamp hours$' out
