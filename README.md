@@ -4,7 +4,7 @@ Judges crops against a northern greenhouse's light, warmth and day length. It ad
 sowing by accumulated warmth, tests the days that each stage would meet, and names the shortage that
 rules a date out. A crop is **suitable** if some weekly sowing passes by daylight alone, **marginal**
 if one only passes with lamps, and otherwise **unsuitable**. With less than a year of records, that
-reads "unsuitable so far".
+reads "unsuitable so far". With a year or more, it also makes a sowing calendar from all of them.
 
 ## The command
 
@@ -31,11 +31,15 @@ outside daylight, and a last column has those `in daylight`.
 |-|-|
 | `--weeks` | list every weekly sowing, with the figures behind its verdict |
 | `--sow 2026-09-10` | follow one sowing day by day, with each day's lamp hours |
+| `--calendar` | see when to sow next year, and how often that has worked |
+| `--odds 60` | with `--calendar`, set the percentage of years that a `risk` has to pass, from 1 to 100 (80 by default) |
+| `--on 10-08` | see one date in every year, and how to set your lamp's timer |
 | `--crop spinach` | judge one crop |
 | `--lamp 300` | give your lamp's brightness at the leaves, from 1 to 10,000 µmol/m²/s (200 by default) |
 
-It exits with 0 whatever the verdicts are, 2 for bad input, and 3 if its output was lost. The
-figures in examples/ are made up, and aren't growing advice.
+Give at most one of `--weeks`, `--sow`, `--calendar` and `--on`. It exits with 0 whatever the verdicts
+are, 2 for bad input, and 3 if its output was lost. The figures in examples/ are made up, and aren't
+growing advice.
 
 **The climate** is CSV in UTF-8, with a row for every day and no gaps. Its columns are `date` (as
 2026-01-31), `low` and `high` (-100 to 100 °C), `light` (0 to 500 mol/m²) and `day_length` (0 to 24
@@ -60,12 +64,48 @@ have these fields. Temperatures, light and hours take up to two decimal places.
 | `min_light` (optional) | mol/m² a day, as a mean over the stage |
 | `min_day_length`, `max_day_length` (optional) | hours, on every day, with lamp hours outside daylight counted in |
 
+## The sowing calendar
+
+`--calendar` and `--on` need a year of records or more. A date's **trials** are its sowings in every
+year that records it, each judged as `--sow` judges it. February 29 is never a sowing date.
+
+    tmp/main examples/five-years.csv examples/crops.json --crop spinach --calendar
+
+That made-up sample's calendar begins:
+
+    Spinach: marginal
+      sow   Aug 31 to Oct 16  5 of 5 years, harvest on day 34 to 87, with 0 to 748.1 lamp hours
+      risk  Oct 17            4 of 5 years, harvest on day 74 to 87, with 641.8 to 743.45 lamp hours; leafing: too little warmth
+      not   Jan 29 to Feb 6   leafing: days too long
+
+A date is `sow` if every trial passes, `risk` if some fail but at least 80% pass, and otherwise `not`.
+The cause is the commonest among its failed trials. A line's count is that of its worst date, and
+its harvest days and lamp hours range over all its passing trials. The sowing day is day 1. Here a
+crop is suitable if it has a `sow` line without lamps, marginal if it has any other `sow` or `risk`
+line, and otherwise unsuitable. That may differ from the summary's verdict.
+
+    tmp/main examples/five-years.csv examples/crops.json --crop spinach --on 10-08
+
+That lists the date's trials, and then a timer for each stage that needs lamps:
+
+    Spinach on Oct 8: passes in 5 of 5 years
+      2022-10-08  marginal  harvest 2022-12-06
+                            leafing: too little light (1.83 of 8 mol/m² a day); lengthen days to 14 h, and add 1.5 h a day in daylight, with 441.2 lamp hours
+      …
+      Timer for leafing: lengthen days to 14 h, and add 1.75 h a day in daylight, with 453.95 to 659.9 lamp hours
+
+The timer is one setting that would have done in every year that passes. So it can run for longer than
+the calendar's lamp hours, which give each year only what that year needed.
+
 ## The library
 
 It's in src/greenhouse/, and does no input or output. `assessments.assess(climate, crop, lamp)`
 returns every weekly sowing, with `verdict()`, `windows()`, and the `setbacks` between weeks that
 split a window. `assessments.sow_weekly` returns just the weeks, and `sowings.sow` follows one date.
-examples/demo.stet is a short program to start from:
+`calendars.plan_year(climate, crop, lamp, odds)` returns every date's outlook, with `verdict()`,
+`lines()`, and a line's `worst_date` and `harvests`. `trials.sow_yearly` returns one date's trials,
+and `timers.set_timer` finds a stage's timer from them. examples/demo.stet is a short program to
+start from:
 
     stet build examples/demo.stet -o tmp/demo
     tmp/demo
@@ -93,6 +133,20 @@ For every climate, crop and lamp, in the answers that the library returns:
 - Every date from a window's first sowing to its last passes, and without lamps if the window is
   suitable. Neighboring weeks that pass with the same verdict are only split by a date between them
   that does worse, and every such date is among the setbacks.
+- Calendars and trials are refused exactly when there's less than a year of records. Otherwise every
+  date has a trial, and its trials are its sowings in all the years that record it, oldest first.
+- A date is `sow` exactly when every trial passes, and `not` exactly when the share that passes is
+  below the odds. Its cause is the commonest among its failed trials, and of tied ones the latest. A
+  calendar's verdict is that of its best date.
+- Every date is on exactly one line, which has its kind and cause. A line only ends where those or a
+  `sow` date's need for lamps change, or at the end of a line for the whole year. No date on a line is
+  worse than its worst date.
+- Every date on a `sow` line passes in every year that records it, and without lamps unless the line
+  is marked as needing them.
+- A stage has a timer exactly when a passing trial needs lamps in it. The timer has the greatest of
+  each figure that those trials are advised, and its lamp hours are what it would run in each passing
+  trial. With it set, or the lamp off if there's none, each passing trial meets all the stage's limits,
+  and no day is longer than its maximum.
 - Records are accepted exactly when there's at least one, no date is missing or repeated, and no
   low is above its high. None is lost or changed.
 - Records repeat exactly when they cover a year. Each day of their last year then comes round in
@@ -108,6 +162,11 @@ whole command: its options, and all that it prints, such as a window's range of 
 follow the printed `--sow` plans for random greenhouses, and check them against the crops' limits.
 Another sows on every date of their printed windows. The library is also compared with a plain
 day-by-day model on random climates and crops.
+
+Of the calendar, these are only tested: that its 365 dates are numbered in order (each one is tried),
+the harvest days and lamp hours of a date or a line, and the comparison that says which of two dates
+is worse. One test sows on every date of the printed `sow` lines for random years, and another runs
+their printed timers.
 
 **Checked at run time:** the ranges of the inputs, the day numbers that a caller of the library
 passes, and that no arithmetic overflows.

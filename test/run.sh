@@ -34,6 +34,19 @@ expect_text out 'not  2026-10-22 to 2026-12-03  leafing: too little warmth'
 expect_exit 0 "$PROGRAM" reykjavik.csv crops.json --crop spinach --sow 2026-10-01
 expect_text out '; lengthen days to 14 h, and add 1.25 h a day in daylight, with 398.25 lamp hours'
 
+# It quotes these too, from the sample of several years.
+cp "$examples/five-years.csv" .
+expect_exit 0 "$PROGRAM" five-years.csv crops.json --crop spinach --calendar
+expect_text out 'Spinach: marginal'
+expect_text out 'sow   Aug 31 to Oct 16  5 of 5 years, harvest on day 34 to 87, with 0 to 748.1 lamp hours'
+expect_text out 'risk  Oct 17            4 of 5 years, harvest on day 74 to 87, with 641.8 to 743.45 lamp hours; leafing: too little warmth'
+expect_text out 'not   Jan 29 to Feb 6   leafing: days too long'
+
+expect_exit 0 "$PROGRAM" five-years.csv crops.json --crop spinach --on 10-08
+expect_text out 'Spinach on Oct 8: passes in 5 of 5 years'
+expect_text out '(1.83 of 8 mol/m² a day); lengthen days to 14 h, and add 1.5 h a day in daylight, with 441.2 lamp hours'
+expect_text out 'Timer for leafing: lengthen days to 14 h, and add 1.75 h a day in daylight, with 453.95 to 659.9 lamp hours'
+
 expect_exit 2 "$PROGRAM" missing crops.json
 expect_text err 'no such file or folder'
 
