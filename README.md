@@ -163,10 +163,10 @@ follow the printed `--sow` plans for random greenhouses, and check them against 
 Another sows on every date of their printed windows. The library is also compared with a plain
 day-by-day model on random climates and crops.
 
-Of the calendar, these are only tested: that its 365 dates are numbered in order (each one is tried),
-the harvest days and lamp hours of a date or a line, and the comparison that says which of two dates
-is worse. One test sows on every date of the printed `sow` lines for random years, and another runs
-their printed timers.
+Of the calendar, these are only tested: that its 365 dates are all there and in order, the harvest
+days and lamp hours of a date or a line, and the comparison that says which of two dates is worse.
+One test sows on every date of the printed `sow` lines for random years, and another runs their
+printed timers.
 
 **Checked at run time:** the ranges of the inputs, the day numbers that a caller of the library
 passes, and that no arithmetic overflows.
