@@ -1,7 +1,10 @@
 # Notes
 
 ## Open questions
-There are none.
+- Where should `--spare` time go once the days reach their stage's maximum? The ticket puts it on the
+  day length, but rules 4 and 10 forbid a longer day. For now the days stop at the maximum, and the
+  rest goes in daylight, so that you still get the spare light and see its lamp hours. The other
+  choice is to drop the rest.
 
 ## Rules that must always hold
 1. A sowing passes only when every stage meets its own limits.
@@ -18,6 +21,9 @@ There are none.
    records it, and without lamps if the line names none.
 10. With the timers set as `--on` shows, every trial counted as passing does pass, and no day is
     longer than its stage's maximum.
+11. Spare time never takes light away: on every day of every passing trial, the lamp runs at least as
+    long as it would without it.
+12. With no spare time, every answer is as before.
 
 ## Other rules
 - In the summary and `--weeks`, a crop is marginal if no weekly sowing reaches harvest by daylight
@@ -77,6 +83,13 @@ There are none.
 - `--on` gives a timer for each stage that needs lamps in a passing trial: the greatest day length and
   the greatest hours in daylight that any passing trial is advised for it. Its lamp hours are what
   that setting would run in each passing trial, even one that needed no lamps.
+- `--spare` sets each timer that much longer, and its lamp hours are those of the longer setting. The
+  time goes on its hours in daylight if it has any, and otherwise on its day length. A stage without
+  a timer doesn't get one, and each trial keeps its own advice.
+- Spare time that doesn't fit within the stage's maximum day length goes in daylight, unrounded: with
+  a maximum of 14.1 h, half an hour turns 14 h into 14.1 h, and 0.4 h in daylight.
+- A timer's hours in daylight stop at 24, which already lights all of any day's daylight.
 - These are bad input: `--calendar` or `--on` with less than a year of records; two of `--calendar`,
-  `--on`, `--weeks` and `--sow`; `--odds` outside 1 to 100, or without `--calendar`; and an `--on`
-  that isn't one of the 365 dates, written as MM-DD.
+  `--on`, `--weeks` and `--sow`; `--odds` outside 1 to 100, or without `--calendar`; an `--on`
+  that isn't one of the 365 dates, written as MM-DD; and a `--spare` that isn't a whole number of
+  quarter hours from 0 to 6, or any `--spare` without `--on`, even 0.
