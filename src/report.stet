@@ -92,7 +92,7 @@ pub fn yearly(climate: Climate, crop: Crop, date: MonthDay, trials: [Sowing]) ->
   passes = trials.count(trial => trial.verdict() != :unsuitable)
   var timers = List<List<Text>>()
   for at, stage in crop.stages {
-    timer = set_timer(climate, trials, at) else continue
+    timer = set_timer(climate, crop, trials, at) else continue
     setting = advice(timer.day_length, timer.in_daylight, timer.total_hours)
     timers.push(["Timer for {stage.name}: {setting}"])
   }

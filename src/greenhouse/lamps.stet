@@ -7,7 +7,7 @@ import ./units { DayLength, Hours }
 // A lamp's brightness at the leaves, in µmol/m²/s. Full sun is about 2,000.
 pub type Lamp = Int where 1 <= it <= 10_000
 
-const timer_step: Hours = 0.25
+pub const timer_step: Hours = 0.25
 const timer_steps_per_day = 96
 
 // The lightings that can be suggested, from the least. A day's worth of steps lengthens the days as

@@ -1,7 +1,7 @@
 // Finds the one setting of the lamp's timer that gets a stage through every year that can pass.
 import ./climate { Climate, Day }
 import ./crops { Crop, Stage }
-import ./lamps { Lamp, hours_of, is_enough, lamp_hours }
+import ./lamps { Lamp, hours_of, is_enough, lamp_hours, timer_step }
 import ./limits { has_enough_daylight, meets_hard_limits }
 import ./sowings { Outcome, Sowing, StageRun, is_justified, is_sound }
 import ./trials { MonthDay, sow_yearly }
@@ -10,21 +10,37 @@ import ./units { DayLength, Hours }
 // It's set as a Lighting is. `total_hours` has what it would run in each passing trial, in order.
 pub data Timer { day_length: DayLength, in_daylight: DayLength, total_hours: List<Hours> }
 
-// Takes a date's trials and a stage's place in their crop. Returns none if no passing trial needs
-// lamps in that stage.
-pub fn set_timer(climate: Climate, trials: [Sowing], stage: Size) -> Timer? {
+// Hours a day to add to a timer, in case next year is duller than any that's recorded.
+pub type Spare = Hours
+  where 0 <= it <= 6 and it.units % timer_step.units == 0,
+    "must be a whole number of quarter hours from 0 to 6"
+
+// Takes a crop, its trials on one date, and a stage's place in it. Returns none if no passing trial
+// needs lamps in that stage.
+pub fn set_timer(
+  climate: Climate,
+  crop: Crop,
+  trials: [Sowing],
+  stage: Size,
+  spare: Spare = 0,
+) -> Timer? {
+  require stage < crop.stages.size
   require every trial in trials { trial.verdict() == :unsuitable or stage < trial.runs.size }
 
-  // It has the greatest of each figure that a passing trial is advised. A failed one doesn't count.
+  // It has the greatest of each figure that a passing trial is advised, and only spare time makes
+  // it any longer. A failed trial doesn't count.
   spec runs = passing_runs(trials, stage)
   claim (result is none) == every run in runs { run.lighting() is none }
   claim if result is some(timer) {
-    (every run in runs {
+    every run in runs {
       if run.lighting() is some(advised) {
         advised.day_length <= timer.day_length and advised.in_daylight <= timer.in_daylight
       }
-    })
-      and (any run in runs { run.lighting()?.day_length == timer.day_length })
+    }
+  }
+
+  claim if spare == 0 and result is some(timer) {
+    (any run in runs { run.lighting()?.day_length == timer.day_length })
       and (any run in runs { run.lighting()?.in_daylight == timer.in_daylight })
   }
 
@@ -38,13 +54,30 @@ pub fn set_timer(climate: Climate, trials: [Sowing], stage: Size) -> Timer? {
 
   passing = trials.filter(trial => trial.verdict() != :unsuitable).map(trial => trial.runs[stage])
   advice = passing.filter_map(run => run.lighting())
-  day_length = try advice.map(lighting => lighting.day_length).max()
-  in_daylight = try advice.map(lighting => lighting.in_daylight).max()
+  longest_day = try advice.map(lighting => lighting.day_length).max()
+  most_in_daylight = try advice.map(lighting => lighting.in_daylight).max()
+  (day_length, in_daylight) = add_spare(crop.stages[stage], longest_day, most_in_daylight, spare)
   total_hours = passing.map(run => {
     lamps.total_hours(climate.days(run.start, run.end), day_length, in_daylight)
   })
 
   Timer { day_length, in_daylight, total_hours }
+}
+
+// Returns the longer setting's day length and hours in daylight. The days never pass the stage's
+// maximum, so time that doesn't fit there goes in daylight.
+fn add_spare(
+  stage: Stage,
+  day_length: DayLength,
+  in_daylight: DayLength,
+  spare: Spare,
+) -> (DayLength, DayLength) {
+  require day_length <= stage.max_day_length
+
+  by_night: Hours = if in_daylight > 0 { 0 } else { min(spare, stage.max_day_length - day_length) }
+
+  // No day has more than 24 hours of daylight, so a larger figure would light nothing more.
+  (day_length + by_night, min(in_daylight + spare - by_night, 24))
 }
 
 // How this stage went in each of the trials that pass.
@@ -66,9 +99,9 @@ pub proof fn a_timer_suits_every_passing_trial(
 ) {
   require climate.repeats() and at < crop.stages.size
   require sow_yearly(climate, crop, lamp, date).has(trial) and trial.verdict() != :unsuitable
-  require set_timer(climate, sow_yearly(climate, crop, lamp, date), at) returns _
+  require set_timer(climate, crop, sow_yearly(climate, crop, lamp, date), at) returns _
 
-  spec timer = set_timer(climate, sow_yearly(climate, crop, lamp, date), at)
+  spec timer = set_timer(climate, crop, sow_yearly(climate, crop, lamp, date), at)
   spec stage = crop.stages[at]
   spec days = climate.days(trial.runs[at].start, trial.runs[at].end)
 

@@ -4,13 +4,18 @@ import ./sowings { sow }
 
 // Takes each trial's light and day length, and sets the timer for the first of two five-day stages.
 // The lamp gives 0.9 mol an hour.
-fn timer_for(years: [(units.DailyLight, DayLength)], frost: Size? = none) -> Timer? {
+fn timer_for(
+  years: [(units.DailyLight, DayLength)],
+  frost: Size? = none,
+  spare: Spare = 0,
+) -> Timer? {
   var days = mild_days(10 * years.size)
   for number, edit day in days { (day.light, day.day_length) = years[number / 10] }
   if frost is some(number) { days[number].low = -1 }
   climate = Climate.new(days)
   crop = Crop { name: "Kale", stages: [leafing(), leafing()] }
-  set_timer(climate, List.filled_by(years.size, year => sow(climate, crop, 250, 10 * year)), 0)
+  trials = List.filled_by(years.size, year => sow(climate, crop, 250, 10 * year))
+  set_timer(climate, crop, trials, 0, spare)
 }
 
 test "a timer has the longest day that's advised, and runs in years that needed no lamps" {
@@ -28,4 +33,35 @@ test "a year that a later stage rules out neither sets the timer nor counts in i
     == Timer { day_length: 13, in_daylight: 0, total_hours: [5] }
   expect timer_for([(4.6, 12), (12, 12)], frost: 9) is none
   expect timer_for([(4.6, 12)], frost: 9) is none
+}
+
+test "spare time lengthens the days, and is counted in every passing trial" {
+  expect timer_for([(9.1, 12), (8.2, 12), (12, 14.25), (12, 15)], spare: 0.5)
+    == Timer { day_length: 14.5, in_daylight: 0, total_hours: [12.5, 12.5, 1.25, 0] }
+}
+
+test "it goes on the hours in daylight if there are any, as far as each day has daylight" {
+  expect timer_for([(4.6, 12), (12, 3)], spare: 1.5)
+    == Timer { day_length: 16, in_daylight: 3.5, total_hours: [37.5, 80] }
+}
+
+test "it gives no timer to a stage that has none" {
+  expect timer_for([(12, 12)], spare: 6) is none
+  expect timer_for([(4.6, 12)], frost: 9, spare: 6) is none
+}
+
+test "it stops at the stage's longest day, and the rest goes in daylight" {
+  expect timer_for([(8.2, 12)], spare: 2)
+    == Timer { day_length: 16, in_daylight: 0, total_hours: [20] }
+  expect timer_for([(8.2, 12)], spare: 2.25)
+    == Timer { day_length: 16, in_daylight: 0.25, total_hours: [21.25] }
+  expect timer_for([(6.4, 12)], spare: 0.5)
+    == Timer { day_length: 16, in_daylight: 0.5, total_hours: [22.5] }
+  expect add_spare(Stage { ..leafing(), max_day_length: 14.1 }, 14, 0, 0.5) == (14.1, 0.4)
+}
+
+test "neither figure passes 24 hours" {
+  stage = Stage { ..leafing(), max_day_length: 24 }
+  expect add_spare(stage, 23, 0, 6) == (24, 5)
+  expect add_spare(stage, 24, each(18, 18.25, 24), 6) == (24, 24)
 }
