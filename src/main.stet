@@ -12,6 +12,7 @@ import ./greenhouse/lamps { Lamp }
 import ./greenhouse/outlooks { Odds, default_odds }
 import ./greenhouse/parsing
 import ./greenhouse/sowings { sow }
+import ./greenhouse/timers { Spare }
 import ./greenhouse/trials { LessThanAYear, MonthDay, sow_yearly }
 import ./report
 
@@ -26,13 +27,19 @@ data Options {
   calendar: Bool,     // say when to sow, from every recorded year
   odds: Odds?,        // the percentage of years that a risk on the calendar has to pass, or else 80
   on: Text?,          // try this date in every year, and say how to set the lamp's timer
+  spare: Spare?,      // hours a day to add to each timer of --on, in quarters from 0 to 6
 }
   where [calendar, weeks, sow is not none, on is not none].count(is_given => is_given) <= 1,
     "give only one of --calendar, --on, --weeks and --sow",
-    calendar or odds is none, "--odds needs --calendar"
+    calendar or odds is none, "--odds needs --calendar",
+    on is not none or spare is none, "--spare needs --on"
 
 Options is cli.Cli {
-  climate as "CLIMATE", crops as "CROPS", crop as "--crop NAME", on as "--on MM-DD"
+  climate as "CLIMATE",
+  crops as "CROPS",
+  crop as "--crop NAME",
+  on as "--on MM-DD",
+  spare as "--spare HOURS"
 }
 
 type BadInput { message: Text }
@@ -70,7 +77,8 @@ fn report_on(climate: Climate, crop: Crop, options: Options) -> Text {
       message: "--on takes a date that every year has, as MM-DD, and not {text}",
     }
 
-    return report.yearly(climate, crop, date, sow_yearly(climate, crop, options.lamp, date))
+    trials = sow_yearly(climate, crop, options.lamp, date)
+    return report.yearly(climate, crop, date, trials, options.spare else 0)
   }
 
   if options.weeks {

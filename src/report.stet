@@ -11,7 +11,7 @@ import ./greenhouse/lamps { Lamp, hours_in_daylight, lamp_hours }
 import ./greenhouse/limits { Shortage, ShortageKind }
 import ./greenhouse/outlooks { Kind }
 import ./greenhouse/sowings { Cause, Outcome, Sowing, StageRun, Verdict }
-import ./greenhouse/timers { set_timer }
+import ./greenhouse/timers { Spare, set_timer }
 import ./greenhouse/trials { MonthDay, month_day }
 import ./greenhouse/units { DayLength, DegreeDays, Hours }
 
@@ -88,11 +88,17 @@ fn line_details(climate: Climate, calendar: Calendar, line: Line) -> Text {
 }
 
 // One date's trial in every year, and a timer for each stage that needs lamps.
-pub fn yearly(climate: Climate, crop: Crop, date: MonthDay, trials: [Sowing]) -> Text {
+pub fn yearly(
+  climate: Climate,
+  crop: Crop,
+  date: MonthDay,
+  trials: [Sowing],
+  spare: Spare = 0,
+) -> Text {
   passes = trials.count(trial => trial.verdict() != :unsuitable)
   var timers = List<List<Text>>()
   for at, stage in crop.stages {
-    timer = set_timer(climate, crop, trials, at) else continue
+    timer = set_timer(climate, crop, trials, at, spare) else continue
     setting = advice(timer.day_length, timer.in_daylight, timer.total_hours)
     timers.push(["Timer for {stage.name}: {setting}"])
   }
