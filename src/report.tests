@@ -255,7 +255,7 @@ fn figure_after(line: Str, words: Str) -> Int? {
 }
 
 // Runs the printed timers in each trial that passes, and returns how many also run in daylight.
-fn follow_timers(seed: u32) -> Int {
+fn follow_timers(seed: u32, spare: Spare = 0) -> Int {
   var rng = random.new(seed), in_daylight = 0
   climate = Climate.new(random_years(edit rng))
   var crop = random_crop(edit rng)
@@ -264,13 +264,12 @@ fn follow_timers(seed: u32) -> Int {
   for _ in 0..20 {
     on = month_day(rng.below(365))
     sown = trials.sow_yearly(climate, crop, lamp, on)
-    lines = yearly(climate, crop, on, sown).lines()
+    lines = yearly(climate, crop, on, sown, spare).lines()
     passing = sown.filter(trial => trial.verdict() != :unsuitable)
     expect figure_after(lines[0], "passes in ") == 100 * passing.size
     for at, stage in crop.stages {
       timer = lines.first_where(line => line.starts_with("  Timer for {stage.name}:")) else ""
-      target = figure_after(timer, "lengthen days to ") else 0
-      by_day = figure_after(timer, "and add ") else 0
+      (target, by_day) = read_setting(timer)
       totals = passing.map(trial => {
         run_timer(
           stage,
@@ -310,6 +309,58 @@ fn run_timer(stage: Stage, days: [Day], lamp: Int, target: Int, by_day: Int) -> 
 
 test "the printed timers get every passing trial through, within its day lengths" (seed: u32) {
   _ = follow_timers(seed)
+}
+
+test "so do timers with spare time" (seed: u32) {
+  _ = follow_timers(seed, Hours.units(25 * (1 + Int(seed) % 24)))
+}
+
+// Compares the printed reports with and without spare time, and returns where that time went.
+// These years have at most 16 hours of daylight, so the limit of 24 in daylight is never reached.
+fn compare_spare_timers(seed: u32) -> Set<Text> {
+  var rng = random.new(seed), places = Set<Text>()
+  climate = Climate.new(random_years(edit rng))
+  crop = random_crop(edit rng)
+  lamp = 25 * (1 + rng.below(10))
+  for _ in 0..20 {
+    (on, spare) = (month_day(rng.below(365)), 25 * rng.below(25))
+    sown = trials.sow_yearly(climate, crop, lamp, on)
+    plain = yearly(climate, crop, on, sown).lines()
+    longer = yearly(climate, crop, on, sown, Hours.units(spare)).lines()
+    expect longer.size == plain.size
+    for at, line in plain {
+      if spare == 0 or not line.starts_with("  Timer for") {
+        expect longer[at] == line
+        continue
+      }
+
+      (target, by_day) = read_setting(line)
+      (new_target, new_by_day) = read_setting(longer[at])
+      expect new_target >= target and new_by_day >= by_day
+      expect new_target + new_by_day == target + by_day + spare
+      if by_day > 0 { expect new_target == target }
+      places.add(
+        if by_day > 0 { "daylight" } else if new_by_day > 0 { "overflow" } else { "night" }
+      )
+    }
+  }
+
+  places
+}
+
+// A timer's day length and hours in daylight, in hundredths.
+fn read_setting(timer: Str) -> (Int, Int) {
+  (figure_after(timer, "lengthen days to ") else 0, figure_after(timer, "and add ") else 0)
+}
+
+test "spare time sets each printed timer that much longer, and changes no other line" (seed: u32) {
+  _ = compare_spare_timers(seed)
+}
+
+test "the random timers take spare time by night, in daylight and beyond the longest day" {
+  var places = Set<Text>()
+  for seed in 0..20 { places.add_all(compare_spare_timers(u32(seed))) }
+  expect places.keys().sorted().join(" ") == "daylight night overflow"
 }
 
 test "the random years have sow lines with lamps, and timers that run in daylight" {
