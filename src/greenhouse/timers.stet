@@ -1,7 +1,7 @@
 // Finds the one setting of the lamp's timer that gets a stage through every year that can pass.
 import ./climate { Climate, Day }
 import ./crops { Crop, Stage }
-import ./lamps { Lamp, hours_of, is_enough, lamp_hours, timer_step }
+import ./lamps { Lamp, hours_in_daylight, hours_of, is_enough, lamp_hours, timer_step }
 import ./limits { has_enough_daylight, meets_hard_limits }
 import ./sowings { Outcome, Sowing, StageRun, is_justified, is_sound }
 import ./trials { MonthDay, sow_yearly }
@@ -88,7 +88,7 @@ pub spec fn passing_runs(trials: [Sowing], stage: Size) -> [StageRun] {
 }
 
 // With the timer set, or the lamp off if there's none, a trial that passes still meets all of the
-// stage's limits, and has no day that's longer than its maximum.
+// stage's limits, and has no day that's longer than its maximum, however much spare time is added.
 pub proof fn a_timer_suits_every_passing_trial(
   climate: Climate,
   crop: Crop,
@@ -96,12 +96,13 @@ pub proof fn a_timer_suits_every_passing_trial(
   date: MonthDay,
   trial: Sowing,
   at: Size,
+  spare: Spare,
 ) {
   require climate.repeats() and at < crop.stages.size
   require sow_yearly(climate, crop, lamp, date).has(trial) and trial.verdict() != :unsuitable
-  require set_timer(climate, crop, sow_yearly(climate, crop, lamp, date), at) returns _
+  require set_timer(climate, crop, sow_yearly(climate, crop, lamp, date), at, spare) returns _
 
-  spec timer = set_timer(climate, crop, sow_yearly(climate, crop, lamp, date), at)
+  spec timer = set_timer(climate, crop, sow_yearly(climate, crop, lamp, date), at, spare)
   spec stage = crop.stages[at]
   spec days = climate.days(trial.runs[at].start, trial.runs[at].end)
 
@@ -126,6 +127,53 @@ pub proof fn a_timer_suits_every_passing_trial(
   prove every other in runs { is_sound(other, climate, stage, lamp) }
   if timer is some(setting) {
     a_longer_setting_is_enough(run.outcome, stage, days, lamp, setting)
+  }
+}
+
+// A timer is longer by just its spare time, unless that takes it to 24 hours in daylight. The time
+// goes in daylight if the timer already runs then, and otherwise only once the days are at their
+// maximum.
+pub proof fn spare_time_is_added(
+  climate: Climate,
+  crop: Crop,
+  trials: [Sowing],
+  at: Size,
+  spare: Spare,
+) {
+  require set_timer(climate, crop, trials, at, 0) returns _
+  require set_timer(climate, crop, trials, at, spare) returns _
+
+  spec without_spare = set_timer(climate, crop, trials, at, 0)
+  spec with_spare = set_timer(climate, crop, trials, at, spare)
+
+  claim (with_spare is none) == (without_spare is none)
+  claim if without_spare is some(plain) and with_spare is some(longer) {
+    added = longer.day_length + longer.in_daylight - plain.day_length - plain.in_daylight
+    (added == spare or (added < spare and longer.in_daylight == 24))
+      and if plain.in_daylight > 0 {
+        longer.day_length == plain.day_length
+      } else {
+        longer.in_daylight == 0 or longer.day_length == crop.stages[at].max_day_length
+      }
+  }
+}
+
+// On any day at all, the lamp runs at least as long with spare time, both by night and in daylight.
+pub proof fn spare_time_never_takes_light_away(
+  climate: Climate,
+  crop: Crop,
+  trials: [Sowing],
+  at: Size,
+  spare: Spare,
+  day: Day,
+) {
+  require set_timer(climate, crop, trials, at, 0) returns _
+  require set_timer(climate, crop, trials, at, spare) returns _
+
+  claim if set_timer(climate, crop, trials, at, 0) is some(plain) {
+    set_timer(climate, crop, trials, at, spare) is some(longer)
+      and lamp_hours(day, longer.day_length) >= lamp_hours(day, plain.day_length)
+      and hours_in_daylight(day, longer.in_daylight) >= hours_in_daylight(day, plain.in_daylight)
   }
 }
 
