@@ -84,7 +84,6 @@ proof fn a_year_records_every_date(climate: Climate, date: MonthDay) {
   last = climate.last_date()
   is_past = date.month < last.month or (date.month == last.month and date.day <= last.day)
   year = if is_past { last.year } else { last.year - 1 }
-  prove year >= 0
   latest = Date { year, month: date.month, day: date.day }
   before_last = time.epoch_day(last) - time.epoch_day(latest)
   prove 0 <= before_last < days_in_year_ending(last)

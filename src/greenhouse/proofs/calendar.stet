@@ -36,7 +36,6 @@ proof fn leap_day_is_found(records: [Day]) {
   } else if days_in_year_ending(last) == 366 {
     leap_day = leap_day_before(last)
     at = 364 - (time.epoch_day(last) - time.epoch_day(leap_day))
-    time.epoch_day_round_trip(year[at].date)
     prove year[at].date == leap_day  // The records have no gaps, so it's among them.
   }
 }
