@@ -34,6 +34,7 @@ outside daylight, and a last column has those `in daylight`.
 | `--calendar` | see when to sow next year, and how often that has worked |
 | `--odds 60` | with `--calendar`, set the percentage of years that a `risk` has to pass, from 1 to 100 (80 by default) |
 | `--on 10-08` | see one date in every year, and how to set your lamp's timer |
+| `--spare 0.5` | with `--on`, set every timer that many hours a day longer, in quarter hours from 0 to 6 (0 by default) |
 | `--crop spinach` | judge one crop |
 | `--lamp 300` | give your lamp's brightness at the leaves, from 1 to 10,000 µmol/m²/s (200 by default) |
 
@@ -97,6 +98,13 @@ That lists the date's trials, and then a timer for each stage that needs lamps:
 The timer is one setting that would have done in every year that passes. So it can run for longer than
 the calendar's lamp hours, which give each year only what that year needed.
 
+Next year may be duller still. Add `--spare 0.5`, and that timer runs half an hour a day longer:
+
+      Timer for leafing: lengthen days to 14 h, and add 2.25 h a day in daylight, with 479.45 to 693.9 lamp hours
+
+Spare time goes on a timer's hours in daylight if it has any, up to 24, and otherwise on its day
+length. **It never takes the days past the stage's maximum:** what doesn't fit goes in daylight.
+
 ## The library
 
 It's in src/greenhouse/, and does no input or output. `assessments.assess(climate, crop, lamp)`
@@ -104,8 +112,8 @@ returns every weekly sowing, with `verdict()`, `windows()`, and the `setbacks` b
 split a window. `assessments.sow_weekly` returns just the weeks, and `sowings.sow` follows one date.
 `calendars.plan_year(climate, crop, lamp, odds)` returns every date's outlook, with `verdict()`,
 `lines()`, and a line's `worst_date` and `harvests`. `trials.sow_yearly` returns one date's trials,
-and `timers.set_timer` finds a stage's timer from them. examples/demo.stet is a short program to
-start from:
+and `timers.set_timer(climate, crop, trials, stage, spare)` finds a stage's timer from them.
+examples/demo.stet is a short program to start from:
 
     stet build examples/demo.stet -o tmp/demo
     tmp/demo
@@ -120,10 +128,11 @@ For every climate, crop and lamp, in the answers that the library returns:
   night is a recorded one or comes after the records.
 - Each date from sowing to harvest belongs to exactly one stage, and none is skipped. A day's warmth
   is its mean temperature above the stage's base, and no stage runs on once it has its warmth.
-- On every day, daylight and the lamp hours outside it together stay within the stage's maximum. The
-  lamp only runs in daylight if lengthening the days to that maximum isn't enough, and never for
-  longer than the day has. For either figure, no shorter quarter of an hour would be enough. A
-  stage's total is the sum of its days' lamp hours of both kinds, and a sowing's is that of its stages'.
+- On every day, daylight and the lamp hours outside it together stay within the stage's maximum. In a
+  sowing's own advice, the lamp only runs in daylight if lengthening the days to that maximum isn't
+  enough, and never for longer than the day has. For either figure, no shorter quarter of an hour
+  would be enough. A stage's total is the sum of its days' lamp hours of both kinds, and a sowing's is
+  that of its stages'.
 - A stage really meets the shortage that's named, with the figure that's given, and has none that
   comes before it in NOTES.md's order. Short days never rule it out.
 - If a stage is ruled out for light, no use of the lamp would do, by day or by night, within its
@@ -143,10 +152,14 @@ For every climate, crop and lamp, in the answers that the library returns:
   worse than its worst date.
 - Every date on a `sow` line passes in every year that records it, and without lamps unless the line
   is marked as needing them.
-- A stage has a timer exactly when a passing trial needs lamps in it. The timer has the greatest of
-  each figure that those trials are advised, and its lamp hours are what it would run in each passing
-  trial. With it set, or the lamp off if there's none, each passing trial meets all the stage's limits,
-  and no day is longer than its maximum.
+- A stage has a timer exactly when a passing trial needs lamps in it. With no spare time, the timer
+  has the greatest of each figure that those trials are advised. With or without it, the timer's lamp
+  hours are what it would run in each passing trial. With it set, or the lamp off if there's none, each
+  passing trial meets all the stage's limits, and no day is longer than its maximum.
+- Spare time never takes light away: on every day, the lamp runs at least as long as it would without
+  it. A timer's two figures together grow by just that time, unless it reaches 24 hours in daylight.
+  A timer that runs in daylight keeps its day length. Any other only gets hours in daylight once its
+  days are at the stage's maximum.
 - Records are accepted exactly when there's at least one, no date is missing or repeated, and no
   low is above its high. None is lost or changed.
 - Records repeat exactly when they cover a year. Each day of their last year then comes round in
@@ -166,7 +179,7 @@ day-by-day model on random climates and crops.
 Of the calendar, these are only tested: that its 365 dates are all there and in order, the harvest
 days and lamp hours of a date or a line, and the comparison that says which of two dates is worse.
 One test sows on every date of the printed `sow` lines for random years, and another runs their
-printed timers.
+printed timers, with and without spare time. A third checks that spare time changes no other line.
 
 **Checked at run time:** the ranges of the inputs, the day numbers that a caller of the library
 passes, and that no arithmetic overflows.

@@ -43,3 +43,7 @@ grep -q '^  sow  Jan 1 to Dec 31  10 of 10 years, .* lamp hours$' out
 "$PROGRAM" century.csv slow.json --on 02-28 > out
 grep -qF 'Oak on Feb 28: passes in 100 of 100 years' out
 grep -q '^  Timer for growing: .* in daylight, with .* lamp hours$' out
+
+# That timer is already over 18 hours in daylight, so the most spare time takes it to all 24.
+"$PROGRAM" century.csv slow.json --on 02-28 --spare 6 > out
+grep -q '^  Timer for growing: lengthen days to 24 h, and add 24 h a day in daylight, with ' out

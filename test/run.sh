@@ -47,6 +47,9 @@ expect_text out 'Spinach on Oct 8: passes in 5 of 5 years'
 expect_text out '(1.83 of 8 mol/m² a day); lengthen days to 14 h, and add 1.5 h a day in daylight, with 441.2 lamp hours'
 expect_text out 'Timer for leafing: lengthen days to 14 h, and add 1.75 h a day in daylight, with 453.95 to 659.9 lamp hours'
 
+expect_exit 0 "$PROGRAM" five-years.csv crops.json --crop spinach --on 10-08 --spare 0.5
+expect_text out 'Timer for leafing: lengthen days to 14 h, and add 2.25 h a day in daylight, with 479.45 to 693.9 lamp hours'
+
 expect_exit 2 "$PROGRAM" missing crops.json
 expect_text err 'no such file or folder'
 
