@@ -120,66 +120,82 @@ examples/demo.stet is a short program to start from:
 
 ## What's proved
 
-For every climate, crop and lamp, in the answers that the library returns:
+These hold for every climate, crop and lamp, in the answers that the library returns.
 
-- A sowing passes only when all its stages complete in time and meet their own limits, with the
-  suggested lamp hours if it's marginal.
-- No stage gets through a night at or below its killing cold, with or without lamps, whether that
-  night is a recorded one or comes after the records.
-- Each date from sowing to harvest belongs to exactly one stage, and none is skipped. A day's warmth
-  is its mean temperature above the stage's base, and no stage runs on once it has its warmth.
-- On every day, daylight and the lamp hours outside it together stay within the stage's maximum. In a
-  sowing's own advice, the lamp only runs in daylight if lengthening the days to that maximum isn't
-  enough, and never for longer than the day has. For either figure, no shorter quarter of an hour
-  would be enough. A stage's total is the sum of its days' lamp hours of both kinds, and a sowing's is
-  that of its stages'.
-- A stage really meets the shortage that's named, with the figure that's given, and has none that
-  comes before it in NOTES.md's order. Short days never rule it out.
-- If a stage is ruled out for light, no use of the lamp would do, by day or by night, within its
-  maximum day length, even with different hours on each day.
+**A sowing**
+- It passes only when all its stages finish in time and meet their own limits, with the suggested
+  lamp hours if it's marginal.
+- No stage gets through a night at or below its killing cold, with or without lamps.
+- Each date from sowing to harvest belongs to exactly one stage. A day's warmth is its mean
+  temperature above the stage's base, and no stage runs on once it has its warmth.
+- A stage really has the shortage that's named, with the figure that's given. If it has several, the
+  first in NOTES.md's order is named. Short days never rule it out.
+
+**Its lamps**
+- Suggested lighting never makes a day longer than the stage's maximum.
+- The lamp only runs in daylight if lengthening the days to that maximum isn't enough, and then for
+  no longer than the daylight lasts.
+- No shorter quarter of an hour would do, for the day length or for the hours in daylight.
+- A total of lamp hours counts every day's hours, in daylight and outside it.
+- A stage is only ruled out for light if no use of the lamp would do within its maximum day length,
+  by day or by night, even with different hours on each day.
+
+**Sowing windows**
 - Every weekly sowing is tried, and a crop's verdict is the best of theirs. The windows hold exactly
   the weekly sowings that pass, in order.
-- Every date from a window's first sowing to its last passes, and without lamps if the window is
-  suitable. Neighboring weeks that pass with the same verdict are only split by a date between them
-  that does worse, and every such date is among the setbacks.
-- Calendars and trials are refused exactly when there's less than a year of records. Otherwise every
-  date has a trial, and its trials are its sowings in all the years that record it, oldest first.
+- Every date in a window passes, and without lamps if the window is suitable.
+- Two neighboring weeks that pass with the same verdict share a window, unless a date between them
+  does worse. Every such date is among the `setbacks`.
+
+**The calendar**
+- Calendars and trials are refused exactly when there's less than a year of records.
+- Every date has a trial in each year that records it, oldest first, and at least one.
 - A date is `sow` exactly when every trial passes, and `not` exactly when the share that passes is
-  below the odds. Its cause is the commonest among its failed trials, and of tied ones the latest. A
-  calendar's verdict is that of its best date.
-- Every date is on exactly one line, which has its kind and cause. A line only ends where those or a
-  `sow` date's need for lamps change, or at the end of a line for the whole year. No date on a line is
-  worse than its worst date.
-- Every date on a `sow` line passes in every year that records it, and without lamps unless the line
-  is marked as needing them.
-- A stage has a timer exactly when a passing trial needs lamps in it. With no spare time, the timer
-  has the greatest of each figure that those trials are advised. With or without it, the timer's lamp
-  hours are what it would run in each passing trial. With it set, or the lamp off if there's none, each
-  passing trial meets all the stage's limits, and no day is longer than its maximum.
-- Spare time never takes light away: on every day, the lamp runs at least as long as it would without
-  it. A timer's two figures together grow by just that time, unless it reaches 24 hours in daylight.
-  A timer that runs in daylight keeps its day length. Any other only gets hours in daylight once its
-  days are at the stage's maximum.
-- Records are accepted exactly when there's at least one, no date is missing or repeated, and no
-  low is above its high. None is lost or changed.
-- Records repeat exactly when they cover a year. Each day of their last year then comes round in
-  turn, starting from the date a year before the first unrecorded one (March 1 for a February 29).
+  below the odds. A crop's verdict is that of its best date.
+- A date's cause is the commonest among its failed trials, and in a tie, the latest.
+- Every date is on exactly one line. Neighboring dates share a line if they have the same kind and
+  cause, and for `sow`, if both or neither need lamps. A line never mixes dates that differ in those.
+- Every date on a `sow` line passes in all its trials, and without lamps unless the line is marked as
+  needing them.
 
-**Where the proofs stop.** They begin with days and crops that have already been read, and end with
-the library's answers, before those are put into words. They're about calls that return, so they
-don't rule out a panic, or running out of memory.
+**Timers**
+- A stage has a timer exactly when a passing trial needs lamps in it.
+- With no spare time, the timer has the longest day, and the most hours in daylight, that any passing
+  trial is advised.
+- With the timers set, and the lamp off in other stages, every passing trial still passes, and no day
+  is longer than its stage's maximum. That holds with any spare time.
+- A timer's lamp hours are what it would run in each passing trial.
+- Spare time never takes light away: on every day, the lamp runs at least as long as without it.
+- All the spare time is added to the timer's setting, which stops at 24 hours in daylight. It goes in
+  daylight if the timer already runs then. Otherwise it lengthens the days, and only what's beyond
+  the stage's maximum goes in daylight.
 
-**Only tested:** reading and rounding the files, the limits that a crop gets by default, which fault
-in the records is named, that the day named in a shortage is the first to break the limit, and the
-whole command: its options, and all that it prints, such as a window's range of lamp hours. Two tests
-follow the printed `--sow` plans for random greenhouses, and check them against the crops' limits.
-Another sows on every date of their printed windows. The library is also compared with a plain
-day-by-day model on random climates and crops.
+**Records, once they've been read**
+- They're accepted exactly when there's at least one, no date is missing or repeated, and no low is
+  above its high. None is then lost or changed.
+- They repeat exactly when they cover a year. Each day of their last year then comes round in turn,
+  starting from the date a year before the first unrecorded one (March 1 for a February 29).
 
-Of the calendar, these are only tested: that its 365 dates are all there and in order, the harvest
-days and lamp hours of a date or a line, and the comparison that says which of two dates is worse.
-One test sows on every date of the printed `sow` lines for random years, and another runs their
-printed timers, with and without spare time. A third checks that spare time changes no other line.
+**Where the proofs stop**
+- They begin with days and crops that have already been read, and end with the library's answers,
+  before those are put into words. They don't rule out a panic, or running out of memory.
+- They treat the repeated year as real weather. A trial that outlasts the records still counts as a
+  year of its own, so "4 of 5 years" may count one winter twice.
+- A longer timer setting isn't always more light. Spare time adds none on a day that's already longer
+  than the setting, or whose daylight is already all lit.
+
+**Only tested**
+- Reading and rounding the files, the limits that a crop gets by default, and which fault in the
+  records is named.
+- That the day named in a shortage is the first to break the limit.
+- That the calendar's 365 dates are all there and in order.
+- A calendar line's figures: that its count of years is its worst date's, and its harvest days and
+  lamp hours.
+- The whole command: its options, and all that it prints, such as a window's range of lamp hours.
+
+On random greenhouses, tests follow the printed `--sow` plans, sow on every date of the printed
+windows and `sow` lines, and run the printed timers, with and without spare time. They check that
+spare time changes no other line, and compare the library with a plain day-by-day model.
 
 **Checked at run time:** the ranges of the inputs, the day numbers that a caller of the library
 passes, and that no arithmetic overflows.
