@@ -59,3 +59,55 @@ has already settled that. Where spare time goes at a stage's maximum is still op
   and `--on`, and examples/demo.stet. Nothing panicked.
 - Size: 300 crops on a century take 4 s, or 16 s with `--calendar`. The sample crops on 9,999 years
   take 6 s, or 37 s with `--calendar`.
+
+## 2027-01-08, second review, of 32939c8
+
+No new bug. The one above, with two ignored columns that share a name, is still there.
+
+### For the owner to decide
+
+These follow the written rules too, and aren't in the list above. Bean, a mild day and a frost are as
+they are there.
+
+1. **A date can be `sow` though a recorded frost would have killed it.** Take mild days from
+   2022-11-01 to 2025-12-31, with a frost on 2022-11-05. Bean gets `sow  Nov 6 to Oct 31  3 of 3
+   years`. Sown on October 27 to 31, it would have met that frost, but those dates have no trial in
+   2022. With a mild October 2022 added, they're `not`.
+2. **A frost in the dullest year makes the timer much shorter.** Give Bean a `min_light` of 8, in
+   mild years from 2022 to 2026 with a light of 7, but 2 in 2023. `--on 10-08` lengthens days to
+   20.5 h. Add a frost on 2023-10-10, and it's 13.5 h, since only passing trials count. The ticket
+   takes the timer to be enough "for the dullest year that I've recorded". Here it isn't, even with
+   `--spare 6`, and 2023's line names only the frost.
+3. **A timer doesn't say which of two stages with one name it's for.** Give Bean its stage twice,
+   both named "growing": the first with a `max_day_length` of 12, and the second with a `min_light`
+   of 13. On the days of item 1, `--on 05-01` prints `Timer for growing: lengthen days to 13.5 h`.
+   That's for the second, and breaks the first one's maximum. Only `--sow` tells them apart.
+4. **Mending the shortage that's named may not save the crop.** On reykjavik.csv, `--crop spinach
+   --sow 2026-06-04` names killing heat, for 30.2 °C against a limit of 30. No report says that
+   its days are also over 20 h, against a limit of 14, so airing the greenhouse wouldn't be enough.
+5. **A quote in a note has the whole file refused,** even between tabs, where programs often don't
+   quote cells. `sowed "Roma"` or `5" of snow` in an ignored column exits with 2. It isn't strict
+   CSV, and the message gives the line and the cure.
+6. **A `sow` line can span a February 29 that fails.** Give Bean a `killing_cold` of -10, and a
+   second stage of 10 degree days that dies at 0. Take mild years from 2023 to 2025, with
+   `-1,31,12,12` on 2024-03-10. The calendar says `sow  Jan 1 to Dec 31`, and 2024-02-29 is killed.
+   NOTES.md warns of this.
+7. **Another Stet project can't `stet add` the library,** from the top or from src/greenhouse/, since
+   neither is a package. Calling it from inside this project works, as README.md shows.
+
+### What was tried
+
+- `--sow`, which the first review's model left out. A new model agreed with every line and cell of
+  2,533 plans, on 600 random greenhouses with shuffled rows and up to five stages. They had stages
+  that start after the last record, run through the repeated year more than once, or cross February
+  in 1900, 2000 and 2100.
+- 10,000 copies of the samples with a few bytes changed, through all five reports. Each exited with
+  0, or with 2 and no report. None panicked.
+- Notes, blank rows, a repeated header and a `sep=` line, with each separator. Dates with times and
+  zones, the year 0, and odd ways to write a number in either file. Crops with one name, Icelandic
+  capitals in `--crop`, swapped files, file names that aren't UTF-8, and a closed output. An option
+  that's given twice takes its last value, so `--crop tomato --crop spinach` judges only spinach.
+- The library, from a caller of my own, on all 5,475 trials of five-years.csv. A brighter lamp never
+  lost a harvest, moved one or took more hours. Reversed records and an empty list of trials were fine.
+- Long crops on a century, in the summary and `--calendar`: one of six years takes 5 s, one of 26
+  years under 20 s, and one with 200 stages 2 s and about 160 MB.
