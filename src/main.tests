@@ -843,3 +843,62 @@ test "--spare is a whole number of quarter hours from 0 to 6, and only goes with
     }
   })
 }
+
+// Two mild days complete it.
+fn bean_stage() -> Stage {
+  Stage { name: "growing", base_temperature: 5, degree_days: 20, max_days: 30, killing_cold: 0 }
+}
+
+fn write_bean(stage: Stage) {
+  write_file("bean.json", json.encode([Crop { name: "Bean", stages: [stage] }]))
+}
+
+// Mild days that end in a frost, with a column of notes whose last few are given.
+fn noted_csv(count: Size, from: Str, last_notes: [Str]) -> Text {
+  var days = mild_days(count, from)
+  days[count - 1].low = -5
+  var lines = to_csv(days).lines().map(line => "{line},")
+  lines[0] += "note"
+  for at, note in last_notes { lines[lines.size - last_notes.size + at] += note }
+  lines.join("\n") + "\n"
+}
+
+const bean_weeks = """
+  Bean: suitable
+    2026-05-01  suitable    harvest 2026-05-02
+    2026-05-08  unsuitable  growing: killing night (-5 °C on 2026-05-09)
+  """
+
+fn refused_for_quote(line: Int) -> CommandResult {
+  refused(
+    "notes.csv: line {line}: a quoted cell holds a line break and a date, so it may hide a record"
+      + " (is a quote there meant as a ditto mark?)"
+  )
+}
+
+test "ditto marks that would hide the last record, or the first, are refused" with scenarios {
+  with_tool(() => {
+    write_bean(Stage { ..bean_stage(), degree_days: 100 })
+    write_file("notes.csv", noted_csv(375, "2025-01-01", ["door left open", `"`, `"`]))
+    expect run_command("notes.csv bean.json --sow 2026-01-05") == refused_for_quote(line: 375)
+
+    var text = "note,date,low,high,light,day_length\n"
+    for at, row in to_csv(mild_days(9, from: "2026-05-01")).lines()[1..] {
+      text += "{if at < 2 { `"` } else { "" }},{row}\n"
+    }
+
+    write_file("notes.csv", text)
+    expect run_command("notes.csv bean.json --weeks") == refused_for_quote(line: 2)
+  })
+}
+
+test "a quoted note may hold a date, or a line break" with scenarios {
+  var notes = List.filled<Str>(9, "")
+  notes[0] = `"sown, as on 2025-05-01"`
+  (notes[7], notes[8]) = ("\"vent stuck,\nmended at noon\"", `"a ""hard"" frost"`)
+  with_tool(() => {
+    write_bean(bean_stage())
+    write_file("notes.csv", noted_csv(9, "2026-05-01", notes))
+    expect run_command("notes.csv bean.json --weeks") == printed(bean_weeks)
+  })
+}
