@@ -1,3 +1,4 @@
+import random { Rng }
 import ./samples { mild_days, salad }
 
 const header = "date,low,high,light,day_length\n"
@@ -101,6 +102,50 @@ test "what's in another column never changes how a day is read" (day: Day, noise
   writer.write_row(["date", "low", "high", "light", "day_length", heading])
   writer.write_row(cells.words().map(cell => cell.replace(".", mark)) + [note])
   expect parse_climate(writer.take_text()).records == [record]
+}
+
+// Up to six days, no two of which have the same readings.
+fn a_few_days(edit rng: Rng) -> List<Day> {
+  var days = mild_days(1 + rng.below(6))
+  for at, edit day in days { day.low = Celsius.units(125 * at - 550) }
+  days
+}
+
+// Writes the days among some other columns, whose headings and cells go in just as they're given.
+fn logger_csv(edit rng: Rng, days: [Day], headings: [Str], notes: [Str]) -> Text {
+  separator = "{Char(separators[rng.below(separators.size)])}"
+  mark = if separator != "," and rng.below(2) == 0 { "," } else { "." }
+  var columns: List<List<Text>> = [
+    ["date"] + days.map(day => "{day.date}"),
+    ["low"] + days.map(day => "{day.low}".replace(".", mark)),
+    ["high"] + days.map(day => "{day.high}".replace(".", mark)),
+    ["light"] + days.map(day => "{day.light}".replace(".", mark)),
+    ["day_length"] + days.map(day => "{day.day_length}".replace(".", mark)),
+  ]
+  for _ in 0..1 + rng.below(3) {
+    var column: List<Text> = [headings[rng.below(headings.size)]]
+    for _ in days { column.push(notes[rng.below(notes.size)]) }
+    columns.push(column)
+  }
+
+  rng.shuffle(edit columns)
+  rows = List.filled_by(days.size + 1, at => columns.map(column => column[at]).join(separator))
+  ending = ["\n", "\r\n"][rng.below(2)]
+  rows.join(ending) + ending.repeat(rng.below(3))
+}
+
+test "whatever quotes are in the other columns, every day is read or the file is refused" (
+  seed: u32,
+) {
+  var rng = random.new(seed)
+  quoted: List<Str> = [`"`, ` "`, `""`, `"""`, `"open`, `shut"`, `5" of snow`, `"a, b"`, "\"a\nb\""]
+  for _ in 0..50 {
+    days = a_few_days(edit rng)
+    (first, second) = (quoted[rng.below(quoted.size)], quoted[rng.below(quoted.size)])
+    text = logger_csv(edit rng, days, ["note", "wind", "", first], ["", "dry", first, second])
+    climate = parse_climate(text) catch _ { continue }
+    expect climate.records == days
+  }
 }
 
 test "a reading that's missing or impossible is refused" {
