@@ -24,6 +24,8 @@
 11. Spare time never takes light away: on every day of every passing trial, the lamp runs at least as
     long as it would without it.
 12. With no spare time, every answer is as before.
+13. No record is lost without a word: every day in my file is read as I wrote it, or the file is
+    refused.
 
 ## Other rules
 - In the summary and `--weeks`, a crop is marginal if no weekly sowing reaches harvest by daylight
@@ -38,6 +40,8 @@
 - `max_days` is at most 9,999. A larger one is bad input, and the message names the field.
 - Any reading within README.md's ranges is taken as real, even a logger's 99.9 for "no reading", or
   degrees Fahrenheit.
+- A quoted cell with a line break and a date is refused by the line on which its row begins. Any
+  digits in the form 2026-01-31 count as a date, even 2026-02-30, and a lone CR counts as a line break.
 - A reading is rounded to the nearest hundredth, and a tie to the even one. A crop's limit that has
   too many decimal places is refused.
 - A day's warmth is the mean of its low and high, less the stage's base temperature, and at least 0.

@@ -14,6 +14,15 @@ BadReading is Shown {
   fn text(self) -> Text { "line {@line}: {@column} must be {@expected}" }
 }
 
+pub data HiddenRecord { line: Size }
+
+HiddenRecord is Shown {
+  fn text(self) -> Text {
+    "line {@line}: a quoted cell holds a line break and a date, so it may hide a record"
+      + " (is a quote there meant as a ditto mark?)"
+  }
+}
+
 // These are floats because loggers and spreadsheets write any number of decimal places. Limits have
 // two, so rounding to the nearest hundredth can't turn a killing night into a safe one.
 data Row { date: Date, low: F64, high: F64, light: F64, day_length: F64 }
@@ -22,6 +31,7 @@ Row is csv.Csv
 
 pub fn parse_climate(text: Str) -> Climate {
   separator = find_separator(text)
+  check_quoted_cells(text, separator)
   options = csv.RecordOptions { trim_cells: true, decimal_mark: find_decimal_mark(text, separator) }
   var reader = row_reader(text, separator), days = List<Day>()
   while reader.next() {
@@ -31,6 +41,32 @@ pub fn parse_climate(text: Str) -> Climate {
   }
 
   Climate.new(days)
+}
+
+// Two ditto marks read as one quoted cell, which takes in the records between them. This looks at
+// the header too, and at rows of any length.
+fn check_quoted_cells(text: Str, separator: csv.Separator) {
+  if not text.has('"') { return }
+  var reader = csv.reader(text, separator)
+  loop {
+    // A broken row keeps the cells before its fault, and a ditto mark there is the likelier cause.
+    has_row = reader.next() catch e {
+      if reader.row.any(may_hide_record) { fail HiddenRecord { line: reader.line } }
+      fail e
+    }
+
+    if not has_row { return }
+    if reader.row.any(may_hide_record) { fail HiddenRecord { line: reader.line } }
+  }
+}
+
+// Only a quoted cell can hold a line break.
+fn may_hide_record(cell: Str) -> Bool { (cell.has('\n') or cell.has('\r')) and has_date(cell) }
+
+// The date needn't exist, since a record with a mistyped one mustn't be lost either.
+fn has_date(cell: Str) -> Bool {
+  shape = cell.bytes.map(byte => if byte.is_digit() { u8('0') } else { byte })
+  shape.contains("0000-00-00")
 }
 
 fn row_reader(text: Str, separator: csv.Separator) -> csv.Reader {

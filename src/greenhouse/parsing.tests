@@ -3,10 +3,12 @@ import ./samples { mild_days, salad }
 
 const header = "date,low,high,light,day_length\n"
 
-fn climate_error(rows: Str) -> Text {
-  _ = parse_climate(header + rows) catch e { return "{e}" }
+fn refusal(text: Str) -> Text {
+  _ = parse_climate(text) catch e { return "{e}" }
   "accepted"
 }
+
+fn climate_error(rows: Str) -> Text { refusal(header + rows) }
 
 test "a climate's columns are found by name, and its readings are rounded" {
   text =
@@ -102,6 +104,30 @@ test "what's in another column never changes how a day is read" (day: Day, noise
   writer.write_row(["date", "low", "high", "light", "day_length", heading])
   writer.write_row(cells.words().map(cell => cell.replace(".", mark)) + [note])
   expect parse_climate(writer.take_text()).records == [record]
+}
+
+test "a quoted cell with a line break and a date is refused, by the line where its row begins" {
+  separator = each(",", ";", "\t", "|")
+  (head, first, second, line) = each(
+    (`"`, `"`, "", 1),
+    ("note", `"`, `"`, 2),
+    ("note", `"`, `now 7"`, 2),
+    ("note", `"`, `5" of snow`, 2),
+    ("note", `"`, `"aired"`, 2),
+    ("note", `"`, `",extra`, 2),
+    ("note", "\"a\nb\"", "\"as on\n2025-05-01\"", 4),
+    ("note", "\"2025-05-01\r\n\"", "", 2),
+    ("note", "\"a\r2025-02-30T00:00\"", "", 2),
+  )
+  text = "date,low,high,light,day_length,{head}\n"
+    + "2026-01-01,10,20,12,12,{first}\n2026-01-02,10,20,12,12,{second}\n"
+  expect refusal(text.replace(",", separator)).starts_with("line {line}: a quoted cell holds")
+}
+
+test "a line break and a date only count together, and in one cell" {
+  notes = each("\"a\nb\",\"2025-05-01\"", "\"2025-05\n-01\",", "\"2025-5-1\n555-12-34\",")
+  text = "date,low,high,light,day_length,note,wind\n2026-01-01,10,20,12,12,{notes}\n"
+  expect parse_climate(text).records == mild_days(1)
 }
 
 // Up to six days, no two of which have the same readings.
