@@ -902,3 +902,27 @@ test "a quoted note may hold a date, or a line break" with scenarios {
     expect run_command("notes.csv bean.json --weeks") == printed(bean_weeks)
   })
 }
+
+// A crop's JSON, with a stage of each name. The first has a longest day, and the rest need lamps.
+fn crop_json(name: Str, stage_names: [Str]) -> Text {
+  needs = `"base_temperature": 5, "degree_days": 100, "max_days": 30, "killing_cold": 0`
+  stages = List.filled_by(stage_names.size, at => {
+    light: Str = if at == 0 { `"max_day_length": 12` } else { `"min_light": 13` }
+    `{"name": ` + "{json.quote(stage_names[at])}, {needs}, {light}}"
+  })
+
+  `{"name": ` + json.quote(name) + `, "stages": [` + stages.join(", ") + "]}"
+}
+
+test "a crop with two stages of one name is refused, whichever report or crop is asked for"
+    with scenarios {
+  (pea, bean) = (crop_json("Pea", ["growing"]), crop_json("Bean", ["growing", "growing"]))
+  with_tool(() => {
+    write_file("year.csv", to_csv(mild_days(365, from: "2025-01-01")))
+    write_file("two.json", "[{pea}, {bean}]")
+    for options in ["--on 05-01", "", "--weeks", "--calendar", "--sow 2025-05-01", "--crop pea"] {
+      expect run_command("year.csv two.json {options}")
+        == refused(`two.json: Bean has two stages named "growing"`)
+    }
+  })
+}
