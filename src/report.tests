@@ -32,7 +32,8 @@ test "a shortage is set against the limit that it breaks, and no other" {
 test "a day-by-day plan counts each stage's warmth from its own base temperature" {
   climate = Climate.new(mild_days(3))
   first = Stage { ..leafing(), degree_days: 10 }
-  crop = Crop { name: "Pea", stages: [first, Stage { ..first, base_temperature: 9 }] }
+  second = Stage { ..first, name: "flowering", base_temperature: 9 }
+  crop = Crop { name: "Pea", stages: [first, second] }
   plan = daily(climate, crop, sowings.sow(climate, crop, 200, 0))
   rows = plan.lines().filter(line => line.starts_with("  2026"))
   expect rows.map(row => row.words().list()[3]) == ["10.000", "6.000", "12.000"]
@@ -258,8 +259,7 @@ fn figure_after(line: Str, words: Str) -> Int? {
 fn follow_timers(seed: u32, spare: Spare = 0) -> Int {
   var rng = random.new(seed), in_daylight = 0
   climate = Climate.new(random_years(edit rng))
-  var crop = random_crop(edit rng)
-  for at, edit stage in crop.stages { stage.name = "stage {at}" }
+  crop = random_crop(edit rng)
   lamp = 25 * (1 + rng.below(10))
   for _ in 0..20 {
     on = month_day(rng.below(365))

@@ -20,6 +20,28 @@ pub data Stage {
 
 pub type Stages = List<Stage> where it.size > 0, "must have at least one stage"
 
+// Timers and lamp advice give a stage by its name, so a name has to mean just one.
 pub data Crop { name: Name, stages: Stages }
+  where repeated_name(stages) is none, "two stages have the same name"
 
 pub Crop is Json
+
+// Returns a name that two of the stages share, exactly as it's written.
+pub fn repeated_name(stages: [Stage]) -> Name? {
+  claim (result is none) == every at, stage in stages {
+    every earlier in 0..at { stages[earlier].name != stage.name }
+  }
+
+  claim if result is some(name) {
+    any at, stage in stages {
+      stage.name == name and stages[..at].any(other => other.name == name)
+    }
+  }
+
+  var seen = Set<Text>()
+  for stage in stages {
+    if not seen.add(stage.name) { return stage.name }
+  }
+
+  none
+}

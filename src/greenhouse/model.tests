@@ -235,8 +235,7 @@ fn describe_cause(cause: Cause) -> Text {
 fn compare_calendar_with_model(seed: u32) -> Set<Text> {
   var rng = random.new(seed)
   records = random_years(edit rng)
-  var crop = random_crop(edit rng)
-  for edit stage in crop.stages { stage.name = ["leafing", "flowering"][rng.below(2)] }
+  crop = random_crop(edit rng)
   (lamp, odds) = (25 * (1 + rng.below(10)), [1, 50, 66, 67, 75, 80, 100][rng.below(7)])
   calendar = plan_year(Climate.new(records), crop, lamp, odds)
   actual: List<ModelLine> = calendar.lines().map(line => {

@@ -1,13 +1,13 @@
 import ./climate { Climate }
-import ./samples { leafing, mild_days }
+import ./samples { kale, mild_days }
 import ./sowings { sow }
 
 type Year = fine | cool | dim | frost | heat | late_frost
 
-const frost = Cause { stage: "leafing", shortage: :killing_night }
-const heat = Cause { stage: "leafing", shortage: :killing_heat }
+const frost = Cause { stage: "stage 0", shortage: :killing_night }
+const heat = Cause { stage: "stage 0", shortage: :killing_heat }
 
-// Each trial has twelve days to itself. The crop has two stages of five days, with the same name.
+// Each trial has twelve days to itself. The crop has two stages of five days.
 fn weigh_years(years: [Year], odds: Odds = default_odds) -> Outlook {
   var days = mild_days(12 * years.size)
   for at, year in years {
@@ -22,7 +22,7 @@ fn weigh_years(years: [Year], odds: Odds = default_odds) -> Outlook {
   }
 
   climate = Climate.new(days)
-  crop = Crop { name: "Kale", stages: [leafing(), leafing()] }
+  crop = kale(2)
   weigh(List.filled_by(years.size, at => sow(climate, crop, 250, 12 * at)), crop, odds)
 }
 
@@ -66,6 +66,6 @@ test "the latest trial doesn't settle a tie that its own cause isn't in" {
   expect commonest([heat, heat, frost, frost, dark]) == frost
 }
 
-test "two stages with the same name give the same cause" {
-  expect weigh_years([:frost, :late_frost, :heat]).kind == :avoid(frost)
+test "one shortage in two stages is two causes" {
+  expect weigh_years([:frost, :late_frost, :heat]).kind == :avoid(heat)
 }

@@ -1,9 +1,9 @@
 // Reads a climate from CSV, and crops from JSON. README.md describes both formats.
 import csv
-import json
+import json { Json }
 import time { Date }
 import ./climate { Climate, Day }
-import ./crops { Crop }
+import ./crops { Crop, Name, Stages }
 import ./units { Celsius, DailyLight, DayLength, Hours, Moles, Temperature }
 
 const separators: List<csv.Separator> = [',', ';', '\t', '|']
@@ -125,5 +125,14 @@ fn to_day_length(reading: F64) -> DayLength? {
   DayLength.of(try Hours.from_float(reading, :half_even))
 }
 
+// A crop as it's written, before its stages' names have been compared.
+data CropEntry { name: Name, stages: Stages }
+
+CropEntry is Json
+
 // An unknown field is refused, since a misspelled limit would otherwise go untested.
-pub fn parse_crops(text: Str) -> List<Crop> { json.decode_strict<List<Crop>>(text) }
+pub fn parse_crops(text: Str) -> List<Crop> {
+  json.decode_strict<List<CropEntry>>(text).map(entry => entry.to_crop())
+}
+
+fn CropEntry.to_crop(self) -> Crop { Crop { name: @name, stages: @stages } }

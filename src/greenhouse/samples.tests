@@ -46,6 +46,12 @@ pub fn salad() -> Crop {
   Crop { name: "Salad", stages: [sprouting, leafing()] }
 }
 
+// Stages that are all like `leafing`, apart from their names.
+pub fn kale(stage_count: Size) -> Crop {
+  stages = List.filled_by(stage_count, at => Stage { ..leafing(), name: "stage {at}" })
+  Crop { name: "Kale", stages }
+}
+
 // The values are coarse, so that many readings sit exactly on a limit.
 pub fn random_records(edit rng: Rng) -> List<Day> {
   count = match rng.below(8) {
@@ -84,9 +90,9 @@ pub fn random_years(edit rng: Rng) -> List<Day> {
   records
 }
 
-fn random_stage(edit rng: Rng) -> Stage {
+fn random_stage(edit rng: Rng, name: Str) -> Stage {
   Stage {
-    name: "growing",
+    name,
     base_temperature: Celsius(rng.below(10)),
     degree_days: DegreeDays(1 + rng.below(40)),
     max_days: 1 + rng.below(15),
@@ -100,5 +106,6 @@ fn random_stage(edit rng: Rng) -> Stage {
 
 pub fn random_crop(edit rng: Rng) -> Crop {
   stage_count = 1 + rng.below(4)
-  Crop { name: "Weed", stages: List.filled_by(stage_count, _ => random_stage(edit rng)) }
+  stages = List.filled_by(stage_count, at => random_stage(edit rng, "stage {at}"))
+  Crop { name: "Weed", stages }
 }

@@ -1,4 +1,4 @@
-import ./samples { leafing, mild_days, salad }
+import ./samples { kale, leafing, mild_days, salad }
 
 // Sown on day 2, the salad sprouts on days 2 to 4, and leafs on days 5 to 9.
 fn sow_salad(take days: List<Day>) -> Sowing { sow(Climate.new(days), salad(), 250, 2) }
@@ -33,7 +33,7 @@ test "a sowing's lamp hours are those of all its stages, lit or not" {
   var days = mild_days(20)
   stage_light: List<units.DailyLight> = [8.2, 12, 9.1, 6.4]
   for number in 0..20 { days[number].light = stage_light[number / 5] }
-  crop = Crop { name: "Kale", stages: List.filled(4, leafing()) }
+  crop = kale(4)
   sowing = sow(Climate.new(days), crop, 250, 0)
   expect sowing.runs.map(run => run.lighting()?.total_hours) == [10, none, 5, 20]
   expect sowing.lamp_hours() == 35

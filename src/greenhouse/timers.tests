@@ -1,5 +1,4 @@
-import ./crops { Crop }
-import ./samples { leafing, mild_days }
+import ./samples { kale, leafing, mild_days }
 import ./sowings { sow }
 
 // Takes each trial's light and day length, and sets the timer for the first of two five-day stages.
@@ -13,7 +12,7 @@ fn timer_for(
   for number, edit day in days { (day.light, day.day_length) = years[number / 10] }
   if frost is some(number) { days[number].low = -1 }
   climate = Climate.new(days)
-  crop = Crop { name: "Kale", stages: [leafing(), leafing()] }
+  crop = kale(2)
   trials = List.filled_by(years.size, year => sow(climate, crop, 250, 10 * year))
   set_timer(climate, crop, trials, 0, spare)
 }
