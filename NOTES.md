@@ -26,6 +26,7 @@
 12. With no spare time, every answer is as before.
 13. No record is lost without a word: every day in my file is read as I wrote it, or the file is
     refused.
+14. Every timer and every piece of lamp advice names exactly one of its crop's stages.
 
 ## Other rules
 - In the summary and `--weeks`, a crop is marginal if no weekly sowing reaches harvest by daylight
@@ -75,7 +76,7 @@
 - A date is `sow` if every trial passes, `risk` if some fail but at least `--odds` percent pass,
   compared without rounding, and otherwise `not`.
 - A `risk` or `not` date's cause is the commonest among its failed trials, and of tied ones, that of
-  the latest trial. Causes are the same if they read the same, even from two stages with one name.
+  the latest trial. Causes are the same if they have the same stage and shortage.
 - Neighboring dates share a line if they have the same kind and cause, and for `sow`, if both or
   neither have a trial that needs lamps. December 31 and January 1 are neighbors, and the whole year
   reads `Jan 1 to Dec 31`. Lines go `sow`, `risk`, `not`, each in order of their first dates.

@@ -60,7 +60,7 @@ have these fields. Temperatures, light and hours take up to two decimal places.
 
 | Field | Meaning |
 |-|-|
-| `name` | such as "flowering" |
+| `name` | such as "flowering", and different for each of a crop's stages |
 | `base_temperature` | only a daily mean above this adds warmth |
 | `degree_days` | the warmth that completes the stage |
 | `max_days` | from 1 to 9,999: a stage that would take longer has too little warmth |
@@ -68,6 +68,10 @@ have these fields. Temperatures, light and hours take up to two decimal places.
 | `killing_heat` (optional) | so does one high at or above this |
 | `min_light` (optional) | mol/m² a day, as a mean over the stage |
 | `min_day_length`, `max_day_length` (optional) | hours, on every day, with lamp hours outside daylight counted in |
+
+A crop with two stages of the same name is bad input, even if `--crop` picks another, since a timer
+has to say which stage it's for. Names are compared exactly as they're written, and different crops
+may use the same ones.
 
 ## The sowing calendar
 

@@ -3,7 +3,7 @@ import csv
 import json { Json }
 import time { Date }
 import ./climate { Climate, Day }
-import ./crops { Crop, Name, Stages }
+import ./crops { Crop, Name, Stages, repeated_name }
 import ./units { Celsius, DailyLight, DayLength, Hours, Moles, Temperature }
 
 const separators: List<csv.Separator> = [',', ';', '\t', '|']
@@ -21,6 +21,12 @@ HiddenRecord is Shown {
     "line {@line}: a quoted cell holds a line break and a date, so it may hide a record"
       + " (is a quote there meant as a ditto mark?)"
   }
+}
+
+pub data RepeatedStage { crop: Name, stage: Name }
+
+RepeatedStage is Shown {
+  fn text(self) -> Text { "{@crop} has two stages named \"{@stage}\"" }
 }
 
 // These are floats because loggers and spreadsheets write any number of decimal places. Limits have
@@ -135,4 +141,7 @@ pub fn parse_crops(text: Str) -> List<Crop> {
   json.decode_strict<List<CropEntry>>(text).map(entry => entry.to_crop())
 }
 
-fn CropEntry.to_crop(self) -> Crop { Crop { name: @name, stages: @stages } }
+fn CropEntry.to_crop(self) -> Crop {
+  if repeated_name(@stages) is some(stage) { fail RepeatedStage { crop: @name, stage } }
+  Crop { name: @name, stages: @stages }
+}

@@ -214,3 +214,13 @@ test "a limit that's misspelled, missing or impossible is refused" {
 }
 
 expect parse_crops(`[{"name": "Salad", "stages": []}]`) fails json.Error { .. }
+
+test "stage names are compared exactly as they're written, and only within a crop" {
+  name = each("Sprouting", "sprouting ", "sprouting\u{200b}")
+  crop = salad_json.replace("leafing", name).trim_chars(ascii_set("[]"))
+  expect parse_crops("[{crop}, {crop}]").map(read => read.stages[1].name) == [name, name]
+  expect parse_crops(salad_json.replace("leafing", `sproutin\u0067`)) fails RepeatedStage {
+    crop: "Salad",
+    stage: "sprouting",
+  }
+}
