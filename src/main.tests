@@ -926,3 +926,26 @@ test "a crop with two stages of one name is refused, whichever report or crop is
     }
   })
 }
+
+test "no two of a crop's timers or pieces of lamp advice are printed under one name"
+    with scenarios {
+  // A report can't show some characters, so it replaces them or leaves them out.
+  names: List<Str> = ["a", "A", "a ", "a\t", "a\n", "a\u{fffd}", "a\u{200e}", "a (stage 2)"]
+  var stage_names = List<List<Str>>()
+  for at, name in names {
+    for other in names[..at] { stage_names.push(["sprouting", other, name]) }
+  }
+
+  stage_names.push(["sprouting"] + names)
+  with_tool(() => {
+    write_file("year.csv", to_csv(mild_days(365)))
+    for stages in stage_names {
+      write_file("bean.json", "[{crop_json("Bean", stages)}]")
+      for (options, lines_per_stage) in [("--on 05-01", 2), ("--sow 2026-05-01", 1)] {
+        lines = run_command("year.csv bean.json {options}").stdout.lines()
+        labels = lines.filter(line => line.contains("lengthen days")).map(line => line.cut(':').0)
+        expect Set.of(labels).size == lines_per_stage * (stages.size - 1)
+      }
+    }
+  })
+}
