@@ -38,6 +38,8 @@
 - Light is a mean over one stage, and never across two, so a dark month passes if the rest of the
   stage is bright enough. Killing cold, killing heat and day length are tested on every single day.
 - Each stage has its own maximum day length, which is 24 hours if it's left out.
+- If two of a crop's stage names differ only in characters that a report replaces or leaves out, such
+  as a tab and a line break, each of its stages is printed with its number: "leafing (stage 2)".
 - `max_days` is at most 9,999. A larger one is bad input, and the message names the field.
 - Any reading within README.md's ranges is taken as real, even a logger's 99.9 for "no reading", or
   degrees Fahrenheit.

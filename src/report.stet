@@ -15,6 +15,18 @@ import ./greenhouse/timers { Spare, set_timer }
 import ./greenhouse/trials { MonthDay, month_day }
 import ./greenhouse/units { DayLength, DegreeDays, Hours }
 
+// Names that differ only in characters that can't be shown would be printed alike. If a crop has
+// such stages, this adds each stage's number to its name.
+pub fn tell_stages_apart(take crop: Crop) -> Crop {
+  in_headings = Set.of(crop.stages.map(stage => printf.replace_control_chars(stage.name)))
+  in_tables = Set.of(crop.stages.map(stage => indented_table([[stage.name]])))
+  if min(in_headings.size, in_tables.size) == crop.stages.size { return crop }
+
+  var stages = copy crop.stages
+  for at, edit stage in stages { stage.name = "{stage.name} (stage {at + 1})" }
+  Crop { name: crop.name, stages }
+}
+
 // A crop's verdict, its sowing windows, and what rules out the other dates.
 pub fn summary(climate: Climate, crop: Crop, assessment: Assessment) -> Text {
   windows = assessment.windows().map(window => {
