@@ -949,3 +949,22 @@ test "no two of a crop's timers or pieces of lamp advice are printed under one n
     }
   })
 }
+
+test "ignored columns may share a name, but a second low is refused by its name" with scenarios {
+  var flags = "date,low,flag,high,flag,light,day_length,note,Note\n"
+  var lows = "date,low,high,light,day_length,Low\n"
+  for day in 1..=9 {
+    low = if day < 9 { 10 } else { -5 }
+    flags += "2026-05-0{day},{low},ok,20,ok,12,12,dry,calm\n"
+    lows += "2026-05-0{day},{low},20,12,12,10\n"
+  }
+
+  with_tool(() => {
+    write_bean(bean_stage())
+    write_file("flags.csv", flags)
+    write_file("lows.csv", lows)
+    expect run_command("flags.csv bean.json --weeks") == printed(bean_weeks)
+    expect run_command("lows.csv bean.json")
+      == refused("lows.csv: line 1: two columns are named low")
+  })
+}
