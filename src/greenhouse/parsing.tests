@@ -174,6 +174,29 @@ test "whatever quotes are in the other columns, every day is read or the file is
   }
 }
 
+const other_headings: List<Str> = [
+  "flag",
+  "Flag",
+  " flag ",
+  `"flag"`,
+  "flag 2",
+  "flag 3",
+  "lows",
+  "",
+  " ",
+  "\"a\nb\"",
+  "Ský",
+]
+
+test "the days are read as they're written, whatever the other columns are called" (seed: u32) {
+  var rng = random.new(seed)
+  for _ in 0..50 {
+    days = a_few_days(edit rng)
+    text = logger_csv(edit rng, days, other_headings, ["", "ok", "-99", "2026-01-01"])
+    expect parse_climate(text).records == days
+  }
+}
+
 test "a reading that's missing or impossible is refused" {
   expect climate_error("2026-01-01,-999,20,12,12") == "line 2: low must be -100 to 100 °C"
   expect climate_error("2026-01-01,10,1e300,12,12") == "line 2: high must be -100 to 100 °C"
