@@ -27,6 +27,7 @@
 13. No record is lost without a word: every day in my file is read as I wrote it, or the file is
     refused.
 14. Every timer and every piece of lamp advice names exactly one of its crop's stages.
+15. The names and contents of my other columns never change a verdict or a figure.
 
 ## Other rules
 - In the summary and `--weeks`, a crop is marginal if no weekly sowing reaches harvest by daylight

@@ -44,9 +44,9 @@ growing advice.
 
 **The climate** is CSV in UTF-8, with a row for every day and no gaps. Its columns are `date` (as
 2026-01-31), `low` and `high` (-100 to 100 °C), `light` (0 to 500 mol/m²) and `day_length` (0 to 24
-hours), and any others are ignored. Readings are rounded to hundredths. Semicolons or tabs may
-separate the cells, and then decimal commas work too. Give a year or more, and the last year repeats
-for sowings that outlast the records.
+hours), each just once, in any capitals. Any others are ignored, and may share a name. Readings are
+rounded to hundredths. Semicolons or tabs may separate the cells, and then decimal commas work too.
+Give a year or more, and the last year repeats for sowings that outlast the records.
 
 **Don't use `"` as a ditto mark.** A cell that begins with a quote runs on to the next one, over any
 records in between. So a quoted cell that holds both a line break and a date written like 2026-01-31

@@ -14,6 +14,12 @@ BadReading is Shown {
   fn text(self) -> Text { "line {@line}: {@column} must be {@expected}" }
 }
 
+pub data RepeatedColumn { line: Size, column: Text }
+
+RepeatedColumn is Shown {
+  fn text(self) -> Text { "line {@line}: two columns are named {@column}" }
+}
+
 pub data HiddenRecord { line: Size }
 
 HiddenRecord is Shown {
@@ -38,8 +44,10 @@ Row is csv.Csv
 pub fn parse_climate(text: Str) -> Climate {
   separator = find_separator(text)
   check_quoted_cells(text, separator)
-  options = csv.RecordOptions { trim_cells: true, decimal_mark: find_decimal_mark(text, separator) }
-  var reader = row_reader(text, separator), days = List<Day>()
+  sheet = with_unique_headings(text, separator)
+  decimal_mark = find_decimal_mark(sheet, separator)
+  options = csv.RecordOptions { trim_cells: true, decimal_mark }
+  var reader = row_reader(sheet, separator), days = List<Day>()
   while reader.next() {
     // A spreadsheet saves a blank row as a line of commas.
     if reader.row.all(cell => cell.is_blank()) { continue }
@@ -75,17 +83,41 @@ fn has_date(cell: Str) -> Bool {
   shape.contains("0000-00-00")
 }
 
+// The reader refuses any name that's repeated, so this numbers the repeats among the ignored
+// columns. It only adds to a heading, since taking a line break out would change the line numbers.
+fn with_unique_headings(text: Str, separator: csv.Separator) -> Text {
+  var header = csv.reader(text, separator), seen = Set<Text>(), changes = List<csv.Change>()
+  if not header.next() { return text }
+  for at, heading in header.row {
+    name = column_name(heading)
+    if heading.is_empty() or seen.add(name) { continue }
+    if csv.column_names<Row>().has(name) { fail RepeatedColumn { line: header.line, column: name } }
+    var numbered = "{heading} {at + 1}"
+    while not seen.add(column_name(numbered)) { numbered += " {at + 1}" }
+    changes.push(:set(header.row_number, at, numbered))
+  }
+
+  if changes.is_empty() { return text }
+  csv.with_changes(text, csv.Writer.for_programs(separator), changes) catch csv.MissingRow(_) {
+    panic("the header was just read")
+  }
+}
+
+fn column_name(heading: Str) -> Text { heading.trim().lower_ascii() }
+
 fn row_reader(text: Str, separator: csv.Separator) -> csv.Reader {
   var reader = csv.named_reader(text, separator)
-  reader.rename_columns(name => name.trim().lower_ascii())
+  reader.rename_columns(column_name)
   reader
 }
 
 // The separator is the one that sets our own columns apart, whatever is in the others.
 fn find_separator(text: Str) -> csv.Separator {
   for separator in separators {
-    reader = row_reader(text, separator) catch _ { continue }
-    if csv.column_names<Row>().all(name => reader.names.has(name)) { return separator }
+    var header = csv.reader(text, separator)
+    _ = header.next() catch _ { continue }
+    names = header.row.map(column_name)
+    if csv.column_names<Row>().all(name => names.has(name)) { return separator }
   }
 
   // The header is wrong, and reading it with the likeliest separator will say how.

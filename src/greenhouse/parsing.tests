@@ -197,6 +197,22 @@ test "the days are read as they're written, whatever the other columns are calle
   }
 }
 
+test "other columns may have blank headings" {
+  expect parse_climate(" , ,,,{header},,,,2026-01-01,10,20,12,12\n").records == mild_days(1)
+}
+
+test "a second column of ours is refused by its name, in any capitals" {
+  (name, separator) = (each("date", "low", "high", "light", "day_length"), each(",", ";", "\t"))
+  heading = each(name, " {name.upper_ascii()} ")
+  text = "flag,flag,{heading},{header}ok,ok,1,2026-01-01,10,20,12,12\n".replace(",", separator)
+  expect refusal(text) == "line 1: two columns are named {name}"
+}
+
+test "a fault is given its own line, whatever headings are repeated above it" {
+  text = "\u{feff}\n\"a\nb\",\"a\nb\",{header},,2026-01-01,-999,20,12,12\n"
+  expect refusal(text) == "line 5: low must be -100 to 100 °C"
+}
+
 test "a reading that's missing or impossible is refused" {
   expect climate_error("2026-01-01,-999,20,12,12") == "line 2: low must be -100 to 100 °C"
   expect climate_error("2026-01-01,10,1e300,12,12") == "line 2: high must be -100 to 100 °C"
