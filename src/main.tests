@@ -968,3 +968,21 @@ test "ignored columns may share a name, but a second low is refused by its name"
       == refused("lows.csv: line 1: two columns are named low")
   })
 }
+
+test "a quote inside a note is ordinary text" with scenarios {
+  var notes = List.filled<Str>(9, "")
+  (notes[0], notes[7], notes[8]) = (`sowed "Roma"`, `5" of snow`, `now 7"`)
+  summary = """
+    Bean: suitable
+      sow  2026-05-01  harvest 2026-05-02
+      not  2026-05-08  growing: killing night
+    """
+  with_tool(() => {
+    write_bean(bean_stage())
+    write_file("tabs.csv", noted_csv(9, "2026-05-01", notes).replace(",", "\t"))
+    expect run_command("tabs.csv bean.json --weeks") == printed(bean_weeks)
+    notes[1] = `"aired, briefly"`
+    write_file("notes.csv", noted_csv(9, "2026-05-01", notes))
+    expect run_command("notes.csv bean.json") == printed(summary)
+  })
+}
