@@ -197,6 +197,23 @@ test "the days are read as they're written, whatever the other columns are calle
   }
 }
 
+// A cell that begins with anything but a quote, and may have quotes anywhere after that.
+fn bare_cell(edit rng: Rng) -> Text {
+  var cell = " ".repeat(rng.below(2)) + ["5", "a", "é", "2026-01-01"][rng.below(4)]
+  for _ in 0..rng.below(5) { cell += [`"`, `"`, " ", "x", "'", `\`][rng.below(6)] }
+  cell
+}
+
+test "a quote after a cell's start never joins two cells or two rows" (seed: u32) {
+  var rng = random.new(seed)
+  for _ in 0..50 {
+    days = a_few_days(edit rng)
+    bare = List.filled_by(3, _ => bare_cell(edit rng))
+    cells: List<Str> = [bare[0], bare[1], bare[2], "", `"a,;|""b"""`, "\"a\nb\""]
+    expect parse_climate(logger_csv(edit rng, days, cells, cells)).records == days
+  }
+}
+
 test "other columns may have blank headings" {
   expect parse_climate(" , ,,,{header},,,,2026-01-01,10,20,12,12\n").records == mild_days(1)
 }
