@@ -46,6 +46,8 @@
   degrees Fahrenheit.
 - A quoted cell with a line break and a date is refused by the line on which its row begins. Any
   digits in the form 2026-01-31 count as a date, even 2026-02-30, and a lone CR counts as a line break.
+- A cell with only spaces or tabs before its first quote is bad input, and so is one with text after
+  its closing quote.
 - A reading is rounded to the nearest hundredth, and a tie to the even one. A crop's limit that has
   too many decimal places is refused.
 - A day's warmth is the mean of its low and high, less the stage's base temperature, and at least 0.

@@ -50,7 +50,8 @@ Give a year or more, and the last year repeats for sowings that outlast the reco
 
 **Don't use `"` as a ditto mark.** A cell that begins with a quote runs on to the next one, over any
 records in between. So a quoted cell that holds both a line break and a date written like 2026-01-31
-is bad input, wherever it is. One that holds just one of the two is fine.
+is bad input, wherever it is. One that holds just one of the two is fine. In a cell that begins with
+anything else, leaving spaces aside, a quote is ordinary text, as in `5" of snow`.
 
 **Every reading in those ranges is taken as real.** If your logger writes 99.9 for "no reading",
 replace it first, or it will count as that much warmth or light.

@@ -43,8 +43,9 @@ Row is csv.Csv
 
 pub fn parse_climate(text: Str) -> Climate {
   separator = find_separator(text)
-  check_quoted_cells(text, separator)
-  sheet = with_unique_headings(text, separator)
+  strict = to_strict_csv(text, separator)
+  check_quoted_cells(strict, separator)
+  sheet = with_unique_headings(strict, separator)
   decimal_mark = find_decimal_mark(sheet, separator)
   options = csv.RecordOptions { trim_cells: true, decimal_mark }
   var reader = row_reader(sheet, separator), days = List<Day>()
@@ -55,6 +56,11 @@ pub fn parse_climate(text: Str) -> Climate {
   }
 
   Climate.new(days)
+}
+
+// A quote that doesn't begin its cell is ordinary text, as in 5" of snow. Line numbers are kept.
+fn to_strict_csv(text: Str, separator: csv.Separator) -> Text {
+  csv.repair(text, separator, csv.Leniency { quotes: :allow_bare })
 }
 
 // Two ditto marks read as one quoted cell, which takes in the records between them. This looks at
@@ -114,7 +120,8 @@ fn row_reader(text: Str, separator: csv.Separator) -> csv.Reader {
 // The separator is the one that sets our own columns apart, whatever is in the others.
 fn find_separator(text: Str) -> csv.Separator {
   for separator in separators {
-    var header = csv.reader(text, separator)
+    strict = to_strict_csv(text, separator)
+    var header = csv.reader(strict, separator)
     _ = header.next() catch _ { continue }
     names = header.row.map(column_name)
     if csv.column_names<Row>().all(name => names.has(name)) { return separator }

@@ -214,6 +214,12 @@ test "a quote after a cell's start never joins two cells or two rows" (seed: u32
   }
 }
 
+test "a quote in a reading is refused, and so is a cell that begins with one but isn't well quoted" {
+  row = each(`12",`, `1"2,`, `12, "a"`, `12, "`, `12,"a" b`, `12,"a`, "12,5\"\r2026-01-02")
+  text = "date,low,high,light,day_length,note\n2026-01-01,10,20,12,{row}\n"
+  expect refusal(text.replace(",", each(",", ";", "\t", "|"))).contains("on line 2")
+}
+
 test "other columns may have blank headings" {
   expect parse_climate(" , ,,,{header},,,,2026-01-01,10,20,12,12\n").records == mild_days(1)
 }
