@@ -220,6 +220,20 @@ test "a quote in a reading is refused, and so is a cell that begins with one but
   expect refusal(text.replace(",", each(",", ";", "\t", "|"))).contains("on line 2")
 }
 
+test "a heading that lists our columns is never taken for the header" {
+  (separator, inner) = (each(",", ";", "\t", "|"), each(",", ";", "\t", "|"))
+  if inner == separator { return }
+  quote = each("", `"`)
+  heading = "{quote}a,date,low,high,light,day_length,b{quote}".replace(",", inner)
+  note = "{quote}a,2026-01-01,-5,0,1,1,b{quote}".replace(",", inner)
+  head = "date,low,high,light,day_length,".replace(",", separator) + heading
+  row = "2026-01-01,10,20,12,12,".replace(",", separator)
+  expect parse_climate("{head}\n{row}dry\n").records == mild_days(1)
+
+  // With a note to match, nothing shows which of the two is the record.
+  expect refusal("{head}\n{row}{note}\n") == "the columns can be read with more than one separator"
+}
+
 test "other columns may have blank headings" {
   expect parse_climate(" , ,,,{header},,,,2026-01-01,10,20,12,12\n").records == mild_days(1)
 }
