@@ -48,6 +48,8 @@
   digits in the form 2026-01-31 count as a date, even 2026-02-30, and a lone CR counts as a line break.
 - A cell with only spaces or tabs before its first quote is bad input, and so is one with text after
   its closing quote.
+- The separator is the one that sets the five columns apart in the header. If several do, it's the
+  one with which the rows can be read, and a file that can be read with two is bad input.
 - A reading is rounded to the nearest hundredth, and a tie to the even one. A crop's limit that has
   too many decimal places is refused.
 - A day's warmth is the mean of its low and high, less the stage's base temperature, and at least 0.

@@ -20,6 +20,12 @@ RepeatedColumn is Shown {
   fn text(self) -> Text { "line {@line}: two columns are named {@column}" }
 }
 
+pub data UnclearSeparator {}
+
+UnclearSeparator is Shown {
+  fn text(self) -> Text { "the columns can be read with more than one separator" }
+}
+
 pub data HiddenRecord { line: Size }
 
 HiddenRecord is Shown {
@@ -41,8 +47,9 @@ data Row { date: Date, low: F64, high: F64, light: F64, day_length: F64 }
 
 Row is csv.Csv
 
-pub fn parse_climate(text: Str) -> Climate {
-  separator = find_separator(text)
+pub fn parse_climate(text: Str) -> Climate { Climate.new(read_days(text, find_separator(text))) }
+
+fn read_days(text: Str, separator: csv.Separator) -> List<Day> {
   strict = to_strict_csv(text, separator)
   check_quoted_cells(strict, separator)
   sheet = with_unique_headings(strict, separator)
@@ -55,7 +62,7 @@ pub fn parse_climate(text: Str) -> Climate {
     days.push(reader.decode<Row>(options).to_day(reader.line))
   }
 
-  Climate.new(days)
+  days
 }
 
 // A quote that doesn't begin its cell is ordinary text, as in 5" of snow. Line numbers are kept.
@@ -119,16 +126,28 @@ fn row_reader(text: Str, separator: csv.Separator) -> csv.Reader {
 
 // The separator is the one that sets our own columns apart, whatever is in the others.
 fn find_separator(text: Str) -> csv.Separator {
-  for separator in separators {
-    strict = to_strict_csv(text, separator)
-    var header = csv.reader(strict, separator)
-    _ = header.next() catch _ { continue }
-    names = header.row.map(column_name)
-    if csv.column_names<Row>().all(name => names.has(name)) { return separator }
-  }
+  fitting = separators.filter(separator => has_our_columns(text, separator))
 
-  // The header is wrong, and reading it with the likeliest separator will say how.
-  csv.guess_separator(text)
+  // If none fits, the header is wrong, and reading it with the likeliest separator will say how.
+  if fitting.size <= 1 { return fitting.first() else csv.guess_separator(text) }
+
+  // Another column's heading lists ours, so only the rows can tell.
+  readable = fitting.filter(separator => is_readable(text, separator))
+  if readable.size > 1 { fail UnclearSeparator {} }
+  readable.first() else fitting[0]
+}
+
+fn has_our_columns(text: Str, separator: csv.Separator) -> Bool {
+  strict = to_strict_csv(text, separator)
+  var header = csv.reader(strict, separator)
+  _ = header.next() catch _ { return false }
+  names = header.row.map(column_name)
+  csv.column_names<Row>().all(name => names.has(name))
+}
+
+fn is_readable(text: Str, separator: csv.Separator) -> Bool {
+  days = read_days(text, separator) catch _ { return false }
+  not days.is_empty()
 }
 
 // A Nordic spreadsheet writes 4,5 for four and a half, and puts semicolons between its cells. Only
