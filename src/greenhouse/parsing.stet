@@ -77,13 +77,10 @@ fn check_quoted_cells(text: Str, separator: csv.Separator) {
   var reader = csv.reader(text, separator)
   loop {
     // A broken row keeps the cells before its fault, and a ditto mark there is the likelier cause.
-    has_row = reader.next() catch e {
-      if reader.row.any(may_hide_record) { fail HiddenRecord { line: reader.line } }
-      fail e
-    }
-
-    if not has_row { return }
+    // Otherwise the fault is reported in its turn, when the days are read.
+    has_row = reader.next() catch _ { false }
     if reader.row.any(may_hide_record) { fail HiddenRecord { line: reader.line } }
+    if not has_row { return }
   }
 }
 
@@ -127,14 +124,20 @@ fn row_reader(text: Str, separator: csv.Separator) -> csv.Reader {
 // The separator is the one that sets our own columns apart, whatever is in the others.
 fn find_separator(text: Str) -> csv.Separator {
   fitting = separators.filter(separator => has_our_columns(text, separator))
-
-  // If none fits, the header is wrong, and reading it with the likeliest separator will say how.
-  if fitting.size <= 1 { return fitting.first() else csv.guess_separator(text) }
+  if fitting.is_empty() { return likeliest_separator(text) }
+  if fitting.size == 1 { return fitting[0] }
 
   // Another column's heading lists ours, so only the rows can tell.
   readable = fitting.filter(separator => is_readable(text, separator))
   if readable.size > 1 { fail UnclearSeparator {} }
   readable.first() else fitting[0]
+}
+
+// The header is wrong, and reading it with this will say how. A stray quote may be the cause.
+fn likeliest_separator(text: Str) -> csv.Separator {
+  unquoted = text.replace(`"`, "")
+  separators.first_where(separator => has_our_columns(unquoted, separator))
+    else csv.guess_separator(text)
 }
 
 fn has_our_columns(text: Str, separator: csv.Separator) -> Bool {

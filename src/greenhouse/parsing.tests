@@ -124,6 +124,16 @@ test "a quoted cell with a line break and a date is refused, by the line where i
   expect refusal(text.replace(",", separator)).starts_with("line {line}: a quoted cell holds")
 }
 
+test "a ditto mark in the header is named even if it takes in some of our columns" {
+  text = "date,\",low,high,light,day_length\n2026-01-01,{each(`"`, `"dry"`)},10,20,12,12\n"
+  expect refusal(text.replace(",", each(",", ";", "\t", "|")))
+    .starts_with("line 1: a quoted cell holds")
+}
+
+test "of two faults, a stray quote doesn't hide the earlier one" {
+  expect climate_error("2026-01-01,-999,20,12,12\n\"").starts_with("line 2: low must be")
+}
+
 test "a line break and a date only count together, and in one cell" {
   notes = each("\"a\nb\",\"2025-05-01\"", "\"2025-05\n-01\",", "\"2025-5-1\n555-12-34\",")
   text = "date,low,high,light,day_length,note,wind\n2026-01-01,10,20,12,12,{notes}\n"
