@@ -47,3 +47,14 @@ grep -q '^  Timer for growing: .* in daylight, with .* lamp hours$' out
 # That timer is already over 18 hours in daylight, so the most spare time takes it to all 24.
 "$PROGRAM" century.csv slow.json --on 02-28 --spare 6 > out
 grep -q '^  Timer for growing: lengthen days to 24 h, and add 24 h a day in daylight, with ' out
+
+# A logger's own columns change nothing, and ditto marks in them can't hide the last night.
+awk -F, -v OFS=, '{ $2 = $2 ",flag"; $3 = $3 ",flag"; print $0, "5\" of snow" }' century.csv > log.csv
+"$PROGRAM" century.csv crops.json > plain
+"$PROGRAM" log.csv crops.json > out
+cmp plain out
+sed '36525,$s/5" of snow$/"/' log.csv > ditto.csv
+code=0
+"$PROGRAM" ditto.csv crops.json 2> err || code=$?
+test "$code" = 2
+grep -qF 'line 36525: a quoted cell holds a line break and a date' err

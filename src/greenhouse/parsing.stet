@@ -1,12 +1,16 @@
 // Reads a climate from CSV, and crops from JSON. README.md describes both formats.
 import csv
 import json { Json }
+import system { no_limit }
 import time { Date }
 import ./climate { Climate, Day }
 import ./crops { Crop, Name, Stages, repeated_name }
 import ./units { Celsius, DailyLight, DayLength, Hours, Moles, Temperature }
 
 const separators: List<csv.Separator> = [',', ';', '\t', '|']
+
+// A quote that doesn't begin its cell is ordinary text, as in 5" of snow.
+const leniency = csv.Leniency { quotes: :allow_bare }
 
 pub data BadReading { line: Size, column: Text, expected: Text }
 
@@ -65,9 +69,9 @@ fn read_days(text: Str, separator: csv.Separator) -> List<Day> {
   days
 }
 
-// A quote that doesn't begin its cell is ordinary text, as in 5" of snow. Line numbers are kept.
+// Quotes the cells that need it, and keeps the line numbers.
 fn to_strict_csv(text: Str, separator: csv.Separator) -> Text {
-  csv.repair(text, separator, csv.Leniency { quotes: :allow_bare })
+  if text.has('"') { csv.repair(text, separator, leniency) } else { text }
 }
 
 // Two ditto marks read as one quoted cell, which takes in the records between them. This looks at
@@ -95,7 +99,7 @@ fn has_date(cell: Str) -> Bool {
 
 // The reader refuses any name that's repeated, so this numbers the repeats among the ignored
 // columns. It only adds to a heading, since taking a line break out would change the line numbers.
-fn with_unique_headings(text: Str, separator: csv.Separator) -> Text {
+fn with_unique_headings(take text: Text, separator: csv.Separator) -> Text {
   var header = csv.reader(text, separator), seen = Set<Text>(), changes = List<csv.Change>()
   if not header.next() { return text }
   for at, heading in header.row {
@@ -141,11 +145,20 @@ fn likeliest_separator(text: Str) -> csv.Separator {
 }
 
 fn has_our_columns(text: Str, separator: csv.Separator) -> Bool {
-  strict = to_strict_csv(text, separator)
-  var header = csv.reader(strict, separator)
-  _ = header.next() catch _ { return false }
-  names = header.row.map(column_name)
-  csv.column_names<Row>().all(name => names.has(name))
+  // This goes by lines, so that only the header is repaired.
+  var header = csv.line_reader_with(csv.Options { separator, leniency, max_row_bytes: no_limit })
+  for line in text.split('\n') {
+    match header.add_line(line.trim_suffix("\r")) {
+      :need_input => {}
+      :invalid(_) => return false
+      :row => {
+        names = header.row.map(column_name)
+        return csv.column_names<Row>().all(name => names.has(name))
+      }
+    }
+  }
+
+  false
 }
 
 fn is_readable(text: Str, separator: csv.Separator) -> Bool {
