@@ -1,11 +1,5 @@
 # Notes
 
-## Open questions
-- Where should `--spare` time go once the days reach their stage's maximum? The ticket puts it on the
-  day length, but rules 4 and 10 forbid a longer day. For now the days stop at the maximum, and the
-  rest goes in daylight, so that you still get the spare light and see its lamp hours. The other
-  choice is to drop the rest.
-
 ## Rules that must always hold
 1. A sowing passes only when every stage meets its own limits.
 2. One killing night is never averaged away, and no lamp makes up for it.
