@@ -34,12 +34,16 @@ pub fn repeated_name(stages: [Stage]) -> Name? {
 
   claim if result is some(name) {
     any at, stage in stages {
-      stage.name == name and stages[..at].any(other => other.name == name)
+      stage.name == name and (any earlier in 0..at { stages[earlier].name == name })
     }
   }
 
   var seen = Set<Text>()
-  for stage in stages {
+  for at, stage in stages {
+    invariant every name: Text {
+      seen.has(name) == any earlier in 0..at { stages[earlier].name == name }
+    }
+
     if not seen.add(stage.name) { return stage.name }
   }
 
