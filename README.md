@@ -185,6 +185,10 @@ These hold for every climate, crop and lamp, in the answers that the library ret
 - They repeat exactly when they cover a year. Each day of their last year then comes round in turn,
   starting from the date a year before the first unrecorded one (March 1 for a February 29).
 
+**Stage names**
+- The check on a crop finds a repeated name exactly when two of its stages share one, and the name
+  that it gives is such a name.
+
 **Where the proofs stop**
 - They begin with days and crops that have already been read, and end with the library's answers,
   before those are put into words. They don't rule out a panic, or running out of memory.
@@ -196,6 +200,8 @@ These hold for every climate, crop and lamp, in the answers that the library ret
 **Only tested**
 - Reading and rounding the files, the limits that a crop gets by default, and which fault in the
   records is named.
+- That quotes and other columns never lose or change a day, and that no two of a crop's stages are
+  printed under one name.
 - That the day named in a shortage is the first to break the limit.
 - That the calendar's 365 dates are all there and in order.
 - A calendar line's figures: that its count of years is its worst date's, and its harvest days and
@@ -204,7 +210,9 @@ These hold for every climate, crop and lamp, in the answers that the library ret
 
 On random greenhouses, tests follow the printed `--sow` plans, sow on every date of the printed
 windows and `sow` lines, and run the printed timers, with and without spare time. They check that
-spare time changes no other line, and compare the library with a plain day-by-day model.
+spare time changes no other line, and compare the library with a plain day-by-day model. Random
+files with quotes and repeated names in their other columns have to give exactly the days that were
+written, though one with a quote that begins a cell wrongly may be refused.
 
-**Checked at run time:** the ranges of the inputs, the day numbers that a caller of the library
-passes, and that no arithmetic overflows.
+**Checked at run time:** the ranges of the inputs, that each of a crop's stages has its own name, the
+day numbers that a caller of the library passes, and that no arithmetic overflows.
