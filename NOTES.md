@@ -39,7 +39,8 @@
 - Any reading within README.md's ranges is taken as real, even a logger's 99.9 for "no reading", or
   degrees Fahrenheit.
 - A quoted cell with a line break and a date is refused by the line on which its row begins. Any
-  digits in the form 2026-01-31 count as a date, even 2026-02-30, and a lone CR counts as a line break.
+  digits in the form 2026-01-31 count as a date, even 2026-02-30. A lone CR is a line break too.
+- A row of blank cells is skipped. One with a note but no date or readings is bad input.
 - A cell with only spaces or tabs before its first quote is bad input, and so is one with text after
   its closing quote.
 - The separator is the one that sets the five columns apart in the header. If several do, it's the
