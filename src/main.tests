@@ -986,3 +986,146 @@ test "a quote inside a note is ordinary text" with scenarios {
     expect run_command("notes.csv bean.json") == printed(summary)
   })
 }
+
+test "a Nordic spreadsheet is read, with its rows in any order" with scenarios {
+  rows = [
+    "\u{feff}Date;LOW;High;Light;Day_Length",
+    "2026-05-03;-0,5;20,5;11,2551;16,7",
+    "2026-05-01;4,125;15,375;9,5;16,5",
+    ";;;;",
+    "2026-05-04;5;15;12;16,8",
+    "2026-05-02;0,006;19,99;10;16,6",
+  ]
+  stages = [
+    Stage { ..steady_stage("sprouting"), degree_days: 19 },
+    Stage { ..steady_stage("leafing"), degree_days: 20, killing_cold: -1, min_light: 8 },
+  ]
+  expected = """
+    Grænkál: suitable
+
+    sprouting: within its limits
+      date         low   high  degree days  light  day length  lamp hours
+      2026-05-01  4.12  15.38        9.750   9.50       16.50           -
+      2026-05-02  0.01  19.99       19.750  10.00       16.60           -
+
+    leafing: within its limits
+      date          low   high  degree days  light  day length  lamp hours
+      2026-05-03  -0.50  20.50       10.000  11.26       16.70           -
+      2026-05-04   5.00  15.00       20.000  12.00       16.80           -
+    """
+  with_tool(() => {
+    write_file("days.csv", rows.join("\r\n") + "\r\n")
+    write_file("crops.json", json.encode([Crop { name: "Grænkál", stages }]))
+    expect run_command("days.csv crops.json --sow 2026-05-01") == printed(expected)
+  })
+}
+
+test "bars may separate the cells" with scenarios {
+  var days = may_days()
+  days.truncate(9)
+  days[8].high = 30
+  stage = Stage { ..steady_stage("leafing"), degree_days: 20, killing_heat: 30 }
+  crops = [
+    Crop { name: "Bean", stages: [steady_stage("growing")] },
+    Crop { name: "Grænkál", stages: [stage] },
+  ]
+  expected = """
+    Grænkál: suitable
+      2026-05-01  suitable    harvest 2026-05-02
+      2026-05-08  unsuitable  leafing: killing heat (30 °C on 2026-05-09)
+    """
+  with_tool(() => {
+    write_file("days.csv", to_csv(days).replace(",", "|"))
+    write_file("crops.json", json.encode(crops))
+    expect run_command("days.csv crops.json --crop GRÆNKÁL --weeks") == printed(expected)
+  })
+}
+
+test "a climate that can be read with two separators is refused" with scenarios {
+  text = "date;low;high;light;day_length;a,date,low,high,light,day_length,b\n"
+    + "2026-05-01;5;15;10;16;a,2026-05-01,-5,0,1,1,b\n"
+  with_tool(() => {
+    write_file("days.csv", text)
+    expect run_command("days.csv crops.json")
+      == refused("days.csv: the columns can be read with more than one separator")
+  })
+}
+
+test "a missing day is refused by the dates on either side of it" with scenarios {
+  days = may_days()
+  with_tool(() => {
+    write_file("days.csv", to_csv(days[..2] + days[3..5]))
+    expect run_command("days.csv crops.json")
+      == refused("days.csv: days are missing between 2026-05-02 and 2026-05-04")
+  })
+}
+
+test "a misspelled limit is refused by its name" with scenarios {
+  with_tool(() => {
+    write_file("crops.json", json.encode([salad()]).replace("max_day_length", "max_daylength"))
+    outcome = run_command("days.csv crops.json")
+    expect outcome.exit_code == 2 and outcome.stdout == ""
+    expect outcome.stderr.contains("max_daylength")
+  })
+}
+
+test "stages whose names would be printed alike are numbered" with scenarios {
+  days = steady_days(6, from: "2026-10-01").map(day => Day { ..day, light: 6, day_length: 10 })
+  stages = [
+    Stage { ..steady_stage("leafing\t"), min_light: 7 },
+    Stage { ..steady_stage("leafing\n"), min_light: 8 },
+  ]
+  expected = """
+    Pea: marginal
+      2026-10-01  marginal  harvest 2026-10-06
+                            leafing\u{fffd} (stage 1): too little light (6 of 7 mol/m² a day); lengthen days to 11.5 h with 4.5 lamp hours
+                            leafing\u{fffd} (stage 2): too little light (6 of 8 mol/m² a day); lengthen days to 13 h with 9 lamp hours
+    """
+  with_tool(() => {
+    write_file("days.csv", to_csv(days))
+    write_file("crops.json", json.encode([Crop { name: "Pea", stages }]))
+    expect run_command("days.csv crops.json --weeks") == printed(expected)
+  })
+}
+
+// One dim leap year, with a frost on March 1.
+fn with_dim_leap_year(scene: fn()) {
+  var days = steady_days(366, from: "2024-01-01")
+  for edit day in days { (day.light, day.day_length) = (5.2, 10) }
+  (days[60].low, days[60].high) = (-1, 21)
+  stage = steady_stage("leafing")
+  crops = [
+    Crop { name: "Spinach", stages: [Stage { ..stage, min_light: 8, max_day_length: 14.1 }] },
+    Crop { name: "Leek", stages: [Stage { ..stage, degree_days: 700, max_days: 90 }] },
+  ]
+  with_tool(() => {
+    write_file("days.csv", to_csv(days))
+    write_file("crops.json", json.encode(crops))
+    scene()
+  })
+}
+
+test "spare time beyond a stage's maximum goes in daylight, unrounded" with scenarios {
+  expected = """
+    Spinach on Oct 8: passes in 1 of 1 year
+      2024-10-08  marginal  harvest 2024-10-10
+                            leafing: too little light (5.2 of 8 mol/m² a day); lengthen days to 14 h with 12 lamp hours
+      Timer for leafing: lengthen days to 14.1 h, and add 0.4 h a day in daylight, with 13.5 lamp hours
+    """
+  with_dim_leap_year(() => {
+    expect run_command("days.csv crops.json --crop spinach --on 10-08 --spare 0.5")
+      == printed_for_years(expected, "2024-12-31")
+  })
+}
+
+test "a leap year repeats with all 366 days, so its frost of March 1 comes on March 2"
+    with scenarios {
+  expected = """
+    Leek on Dec 31: passes in 0 of 1 year
+      2024-12-31  unsuitable  leafing: killing night (-1 °C on 2025-03-02)
+    """
+  with_dim_leap_year(() => {
+    expect run_command("days.csv crops.json --crop leek --on 12-31")
+      == printed_for_years(expected, "2024-12-31")
+  })
+}
