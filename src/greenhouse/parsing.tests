@@ -134,6 +134,41 @@ test "of two faults, a stray quote doesn't hide the earlier one" {
   expect climate_error("2026-01-01,-999,20,12,12\n\"").starts_with("line 2: low must be")
 }
 
+test "a hidden record is named before any other fault, and a repeated column before any row's" {
+  head = "date,low,high,light,day_length,note,low\n"
+  rows = "2026-01-01,-999,20,12,12,,\n2026-01-02,10,20,12,12,\",\n"
+  expect refusal(head + rows) == "line 1: two columns are named low"
+  expect refusal(head + rows + "2026-01-03,10,20,12,12,\",\n")
+    .starts_with("line 3: a quoted cell holds")
+}
+
+test "a header that isn't well formed is refused for that, even if it repeats a column" {
+  ending = each("\r", "\r\r\n", ",\"a\" b\n", ",\"a\n")
+  expect parse_climate("date,low,high,light,day_length,low{ending}") fails csv.ParseError {
+    line: 1,
+    ..,
+  }
+}
+
+test "if ignored columns share a name, a stray quote is named before an earlier bad reading" {
+  rows = "2026-01-01,-999,20,12,12,,\n2026-01-02,10,20,12,12,,\"\n"
+  expect refusal("date,low,high,light,day_length,a,b\n{rows}").starts_with("line 2: low must be")
+  expect refusal("date,low,high,light,day_length,a,a\n{rows}") == "a quote isn't closed, on line 3"
+}
+
+test "a short row is named before an earlier bad reading only while the decimal mark is unknown" {
+  text = header + "2026-01-01,-999,20.5,12,12\n2026-01-02,10\n"
+  expect parse_climate(text) fails BadReading { line: 2, .. }
+  expect parse_climate(text.replace(",", ";")) fails csv.ParseError { line: 3, .. }
+  expect parse_climate(text.replace(",", ";").replace(".", ",")) fails BadReading { line: 2, .. }
+}
+
+test "if several separators fit the header but none reads the rows, the first one's fault is named" {
+  head = "date;low;high;light;day_length;a|date|low|high|light|day_length|b\n"
+  expect parse_climate("{head}2026-01-01;-999;20;12;12;dry\n") fails BadReading { line: 2, .. }
+  expect refusal(head) == "there are no days"
+}
+
 test "a line break and a date only count together, and in one cell" {
   notes = each("\"a\nb\",\"2025-05-01\"", "\"2025-05\n-01\",", "\"2025-5-1\n555-12-34\",")
   text = "date,low,high,light,day_length,note,wind\n2026-01-01,10,20,12,12,{notes}\n"
