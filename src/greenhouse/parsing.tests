@@ -184,7 +184,7 @@ fn a_few_days(edit rng: Rng) -> List<Day> {
 
 // Writes the days among some other columns, whose headings and cells go in just as they're given.
 fn logger_csv(edit rng: Rng, days: [Day], headings: [Str], notes: [Str]) -> Text {
-  separator = "{Char(separators[rng.below(separators.size)])}"
+  separator = [",", ";", "\t", "|"][rng.below(4)]
   mark = if separator != "," and rng.below(2) == 0 { "," } else { "." }
   var columns: List<List<Text>> = [
     ["date"] + days.map(day => "{day.date}"),
