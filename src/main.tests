@@ -7,30 +7,37 @@ import ./greenhouse/crops { Stage }
 import ./greenhouse/samples { leafing, mild_days, random_crop, random_records, salad }
 import ./greenhouse/units { DailyLight, Hours }
 
+fn to_csv(days: [Day]) -> Text {
+  rows = days.map(day => "{day.date},{day.low},{day.high},{day.light},{day.day_length}\n")
+  "date,low,high,light,day_length\n" + rows.join("")
+}
+
+// Runs the scene on a machine that has these as days.csv and crops.json.
+fn with_files(days: [Day], crops: [Crop], scene: fn()) {
+  scenarios.run(main, autostart: false, () => {
+    write_files(days, crops)
+    scene()
+  })
+}
+
+fn write_files(days: [Day], crops: [Crop]) {
+  write_file("days.csv", to_csv(days))
+  write_file("crops.json", "[{crops.map(crop => json.encode(crop)).join(", ")}]")
+}
+
 // The salad takes eight days. Its first two sowings are fine, the third meets a frost, the next two
 // need lamps, and the last outlasts the records.
-fn climate_csv() -> Text {
+fn salad_days() -> List<Day> {
   var days = mild_days(40)
   days[18].low = -1.5
   for number in 24..40 {
     days[number].light = if number < 31 { 9.28 } else { 8.56 }
   }
 
-  to_csv(days)
+  days
 }
 
-fn to_csv(days: [Day]) -> Text {
-  rows = days.map(day => "{day.date},{day.low},{day.high},{day.light},{day.day_length}\n")
-  "date,low,high,light,day_length\n" + rows.join("")
-}
-
-fn with_tool(scene: fn()) {
-  scenarios.run(main, autostart: false, () => {
-    write_file("days.csv", climate_csv())
-    write_file("crops.json", "[{json.encode(salad())}]")
-    scene()
-  })
-}
+fn with_salad(scene: fn()) { with_files(salad_days(), [salad()], scene) }
 
 fn printed(text: Str, lamp: Int = 200) -> CommandResult {
   CommandResult { stdout: "{text}\n\nLamp hours are for a lamp of {lamp} µmol/m²/s.\n" }
@@ -48,58 +55,62 @@ test "the summary has the verdict, the windows and what rules out the rest" with
       not  2026-01-15                leafing: killing night
       not  2026-02-05                leafing: the records end
     """
-  with_tool(() => {
+  with_salad(() => {
     expect run_command("days.csv crops.json") == printed(expected)
   })
 }
 
-// Days from May 1 with a mean of 10 °C, and 10 mol of light in 16 hours.
-fn may_days() -> List<Day> {
-  mild_days(16, from: "2026-05-01")
-    .map(day => Day { ..day, low: 5, high: 15, light: 10, day_length: 16 })
+// Steady days from May 1, with 10 mol of light in 16 hours.
+fn may_days(count: Size) -> List<Day> {
+  steady_days(count, from: "2026-05-01").map(day => Day { ..day, light: 10, day_length: 16 })
 }
 
-// Two of those days complete it.
-const bean_json = `[{"name": "Bean", "stages": [{"name": "sprouting", "base_temperature": 0,`
-  + ` "degree_days": 20, "max_days": 10, "killing_cold": 0, "min_light": 8}]}]`
+// Two steady days complete it.
+fn bean() -> Crop {
+  Crop {
+    name: "Bean",
+    stages: [Stage { ..steady_stage("growing"), degree_days: 20, min_light: 8 }],
+  }
+}
 
-const october_csv = "date,low,high,light,day_length\n"
-  + "2026-10-01,5,15,1,10\n2026-10-02,5,15,1,10\n2026-10-03,5,15,1,2\n"
+// Three dark days with a mean of 10 °C, the last of which is very short.
+fn october_days() -> List<Day> {
+  var days = mild_days(3, from: "2026-10-01")
+    .map(day => Day { ..day, low: 5, high: 15, light: 1, day_length: 10 })
+  days[2].day_length = 2
+  days
+}
 
 test "a frost between two weekly sowings splits their window, and is named" with scenarios {
-  var days = may_days()
+  var days = may_days(16)
   (days[3].low, days[3].high) = (-1, 21)
   expected = """
     Bean: suitable
       sow  2026-05-01                harvest 2026-05-02
       sow  2026-05-08 to 2026-05-15  harvest 2026-05-09 to 2026-05-16
-      not  2026-05-03                sprouting: killing night
-      not  2026-05-04                sprouting: killing night
+      not  2026-05-03                growing: killing night
+      not  2026-05-04                growing: killing night
     """
-  with_tool(() => {
-    write_file("may.csv", to_csv(days))
-    write_file("bean.json", bean_json)
-    expect run_command("may.csv bean.json") == printed(expected)
+  with_files(days, [bean()], () => {
+    expect run_command("days.csv crops.json") == printed(expected)
   })
 }
 
 test "a date that needs lamps splits a window that names none, but isn't ruled out" with scenarios {
-  var days = may_days()
+  var days = may_days(16)
   days[3].light = 4
   expected = """
     Bean: suitable
       sow  2026-05-01                harvest 2026-05-02
       sow  2026-05-08 to 2026-05-15  harvest 2026-05-09 to 2026-05-16
     """
-  with_tool(() => {
-    write_file("may.csv", to_csv(days))
-    write_file("bean.json", bean_json)
-    expect run_command("may.csv bean.json") == printed(expected)
+  with_files(days, [bean()], () => {
+    expect run_command("days.csv crops.json") == printed(expected)
   })
 }
 
 test "a weaker lamp saves fewer sowings" with scenarios {
-  with_tool(() => {
+  with_salad(() => {
     expect run_command("days.csv crops.json --lamp 50").stdout
       .contains("harvest 2026-01-29 to 2026-02-05, with 20 to 40 lamp hours")
     output = run_command("days.csv crops.json --lamp 20").stdout
@@ -113,8 +124,8 @@ test "a weaker lamp saves fewer sowings" with scenarios {
 }
 
 test "a bad file is named, with what's wrong with it" with scenarios {
-  with_tool(() => {
-    write_file("gap.csv", climate_csv().replace("2026-01-05", "2026-02-10"))
+  with_salad(() => {
+    write_file("gap.csv", to_csv(salad_days()).replace("2026-01-05", "2026-02-10"))
     write_file("bare.json", `[{"name": "Salad", "stages": []}]`)
     expect run_command("x crops.json") == refused(`"x": no such file or folder`)
     expect run_command("gap.csv crops.json")
@@ -136,18 +147,17 @@ test "--weeks gives the figures for every sowing" with scenarios {
                               leafing: too little light (8.56 of 10 mol/m² a day); lengthen days to 14 h with 10 lamp hours
       2026-02-05  unsuitable  leafing: the records end (a full year of them would repeat)
     """
-  with_tool(() => {
+  with_salad(() => {
     expect run_command("days.csv crops.json --weeks") == printed(expected)
   })
 }
 
 test "--crop picks a crop by its name, in any case" with scenarios {
-  with_tool(() => {
-    write_file("two.json", json.encode([salad(), Crop { ..salad(), name: "Grænkál" }]))
-    output = run_command("days.csv two.json --crop GRÆNKÁL").stdout
+  with_files(salad_days(), [salad(), Crop { ..salad(), name: "Grænkál" }], () => {
+    output = run_command("days.csv crops.json --crop GRÆNKÁL").stdout
     expect output.starts_with("Grænkál: suitable") and not output.contains("Salad")
-    expect run_command("days.csv two.json --crop fig") == refused("no crop is named fig")
-    expect run_command("days.csv two.json --crop sal") == refused("no crop is named sal")
+    expect run_command("days.csv crops.json --crop fig") == refused("no crop is named fig")
+    expect run_command("days.csv crops.json --crop sal") == refused("no crop is named sal")
     write_file("empty.json", "[]")
     expect run_command("days.csv empty.json") == refused("empty.json: there are no crops")
   })
@@ -171,7 +181,7 @@ test "--sow lists each growing day once, under its stage" with scenarios {
       2026-02-02  10.00  20.00       40.000   8.56       12.00        1.75
       2026-02-03  10.00  20.00       50.000   8.56       12.00        1.75
     """
-  with_tool(() => {
+  with_salad(() => {
     expect run_command("days.csv crops.json --sow 2026-01-27") == printed(expected)
     expect run_command("days.csv crops.json --sow 2025-12-31")
       == refused("2025-12-31 isn't in the records")
@@ -208,28 +218,25 @@ test "--lamp sets the lamp hours of every stage, in each kind of report" with sc
       2026-01-03  10.00  20.00       10.000   8.20       11.00        2.50
       2026-01-04  10.00  20.00       20.000   4.60       12.00        1.50
     """
-  with_tool(() => {
-    write_file("dim.csv", to_csv(days))
-    write_file("kale.json", json.encode([kale]))
-    expect run_command("dim.csv kale.json --lamp 500") == printed(summary, lamp: 500)
-    expect run_command("dim.csv kale.json --lamp 500 --weeks") == printed(weekly, lamp: 500)
-    expect run_command("dim.csv kale.json --lamp 500 --sow 2026-01-01") == printed(daily, lamp: 500)
+  with_files(days, [kale], () => {
+    expect run_command("days.csv crops.json --lamp 500") == printed(summary, lamp: 500)
+    expect run_command("days.csv crops.json --lamp 500 --weeks") == printed(weekly, lamp: 500)
+    expect run_command("days.csv crops.json --lamp 500 --sow 2026-01-01")
+      == printed(daily, lamp: 500)
   })
 }
 
 test "without --crop, every crop is judged by its own limits, in the file's order" with scenarios {
   basil = Crop { name: "Basil", stages: [Stage { ..leafing(), killing_cold: 10 }] }
-  with_tool(() => {
-    write_file("two.json", json.encode([salad(), basil]))
-    output = run_command("days.csv two.json").stdout
+  with_files(salad_days(), [salad(), basil], () => {
+    output = run_command("days.csv crops.json").stdout
     expect output.lines().filter(line => not line.starts_with(" ")).first_items(3)
       == ["Salad: suitable", "", "Basil: unsuitable so far (less than a year of records)"]
   })
 }
 
 test "short records leave a crop unsuitable so far, but one sowing just unsuitable" with scenarios {
-  leek = `[{"name": "Leek", "stages": [{"name": "leafing", "base_temperature": 0,`
-    + ` "degree_days": 500, "max_days": 90, "killing_cold": 0}]}]`
+  stage = Stage { ..steady_stage("leafing"), degree_days: 500, max_days: 90 }
   summary = """
     Leek: unsuitable so far (less than a year of records)
       not  2026-05-05 to 2026-05-12  leafing: the records end
@@ -242,12 +249,10 @@ test "short records leave a crop unsuitable so far, but one sowing just unsuitab
       2026-10-02  5.00  15.00       10.000   1.00       10.00           -
       2026-10-03  5.00  15.00       20.000   1.00        2.00           -
     """
-  with_tool(() => {
-    write_file("may.csv", to_csv(may_days()[4..]))
-    write_file("october.csv", october_csv)
-    write_file("leek.json", leek)
-    expect run_command("may.csv leek.json") == printed(summary)
-    expect run_command("october.csv leek.json --sow 2026-10-02") == printed(daily)
+  with_files(may_days(16)[4..], [Crop { name: "Leek", stages: [stage] }], () => {
+    expect run_command("days.csv crops.json") == printed(summary)
+    write_file("days.csv", to_csv(october_days()))
+    expect run_command("days.csv crops.json --sow 2026-10-02") == printed(daily)
   })
 }
 
@@ -255,9 +260,8 @@ test "a December sowing meets January's frost, and the report says that the year
     with scenarios {
   var days = mild_days(365)
   days[4].low = -2
-  with_tool(() => {
-    write_file("year.csv", to_csv(days))
-    output = run_command("year.csv crops.json --weeks").stdout
+  with_files(days, [salad()], () => {
+    output = run_command("days.csv crops.json --weeks").stdout
     expect output.contains("2026-12-31  unsuitable  leafing: killing night (-2 °C on 2027-01-05)")
     expect output.ends_with("Days after 2026-12-31 repeat the last recorded year.\n")
   })
@@ -273,18 +277,17 @@ test "max_days may be 9,999, and no more" with scenarios {
     Lamp hours are for a lamp of 200 µmol/m²/s.
     Days after 2026-12-31 repeat the last recorded year.
     """
-  with_tool(() => {
-    write_file("year.csv", to_csv(mild_days(365)))
-    write_file("melon.json", melon)
-    expect run_command("year.csv melon.json") == CommandResult { stdout: "{expected}\n" }
+  with_files(mild_days(365), [], () => {
+    write_file("crops.json", melon)
+    expect run_command("days.csv crops.json") == CommandResult { stdout: "{expected}\n" }
     for (max_days, rule) in [
       (10_000, "at most 9,999"),
       (Int.max_value(), "at most 9,999"),
       (0, "more than 0"),
     ] {
-      write_file("melon.json", melon.replace("9999", "{max_days}"))
-      expect run_command("year.csv melon.json")
-        == refused(`melon.json: "[0].stages[0].max_days": must be ` + rule)
+      write_file("crops.json", melon.replace("9999", "{max_days}"))
+      expect run_command("days.csv crops.json")
+        == refused(`crops.json: "[0].stages[0].max_days": must be ` + rule)
     }
   })
 }
@@ -292,39 +295,26 @@ test "max_days may be 9,999, and no more" with scenarios {
 test "a stage that the repeated year never warms isn't blamed on the records" with scenarios {
   // The year only has to repeat once before the calendar ends.
   stage = Stage { ..leafing(), base_temperature: 15, max_days: 9_999 }
-  with_tool(() => {
-    write_file("year.csv", to_csv(mild_days(365, from: "9998-01-01")))
-    write_file("cacao.json", json.encode([Crop { name: "Cacao", stages: [stage] }]))
-    expect run_command("year.csv cacao.json").stdout.lines()[1]
+  with_files(mild_days(365, from: "9998-01-01"), [Crop { name: "Cacao", stages: [stage] }], () => {
+    expect run_command("days.csv crops.json").stdout.lines()[1]
       == "  not  9998-01-01 to 9998-12-31  leafing: never warm enough"
-    expect run_command("year.csv cacao.json --sow 9998-12-31").stdout.lines()[2]
+    expect run_command("days.csv crops.json --sow 9998-12-31").stdout.lines()[2]
       == "leafing: never warm enough (still short of 50 degree days when the calendar ends)"
   })
 }
 
 test "a dim stage isn't ruled out if the lamp can save it in daylight" with scenarios {
   // Run from dawn to dusk, the lamp would add 8.64 mol, which is enough.
-  with_tool(() => {
-    write_file("dim.csv", to_csv(mild_days(8).map(day => Day { ..day, light: 2 })))
-    expect run_command("dim.csv crops.json --weeks").stdout.lines()[2].trim()
+  with_files(mild_days(8).map(day => Day { ..day, light: 2 }), [salad()], () => {
+    expect run_command("days.csv crops.json --weeks").stdout.lines()[2].trim()
       == "leafing: too little light (2 of 10 mol/m² a day); lengthen days to 16 h,"
         + " and add 7.25 h a day in daylight, with 56.25 lamp hours"
   })
 }
 
-// A crop that the three October days complete.
-fn leaf_crop(name: Str, min_light: DailyLight) -> Crop {
-  stage = Stage {
-    name: "leafing",
-    base_temperature: 0,
-    degree_days: 30,
-    max_days: 10,
-    killing_cold: 0,
-    min_light,
-    max_day_length: 12,
-  }
-
-  Crop { name, stages: [stage] }
+// The three October days complete it, and can be lengthened to 12 hours.
+fn short_day_crop(name: Str, min_light: DailyLight) -> Crop {
+  Crop { name, stages: [Stage { ..steady_stage("leafing"), min_light, max_day_length: 12 }] }
 }
 
 test "--sow lists the hours in daylight, and a short day gets just what it has" with scenarios {
@@ -337,19 +327,17 @@ test "--sow lists the hours in daylight, and a short day gets just what it has" 
       2026-10-02  5.00  15.00       20.000   1.00       10.00        2.00         6.75
       2026-10-03  5.00  15.00       30.000   1.00        2.00       10.00         2.00
     """
-  with_tool(() => {
-    write_file("october.csv", october_csv)
-    write_file("spinach.json", json.encode([leaf_crop("Spinach", 8)]))
-    expect run_command("october.csv spinach.json --sow 2026-10-01") == printed(expected)
+  with_files(october_days(), [short_day_crop("Spinach", 8)], () => {
+    expect run_command("days.csv crops.json --sow 2026-10-01") == printed(expected)
   })
 }
 
 test "the lamp runs in daylight once longer days fail, until all of it fails too" with scenarios {
   crops = [
-    leaf_crop("Cress", 4.36),
-    leaf_crop("Rocket", 4.37),
-    leaf_crop("Chard", 9.64),
-    leaf_crop("Kale", 9.65),
+    short_day_crop("Cress", 4.36),
+    short_day_crop("Rocket", 4.37),
+    short_day_crop("Chard", 9.64),
+    short_day_crop("Kale", 9.65),
   ]
   expected = """
     Cress: marginal
@@ -367,10 +355,8 @@ test "the lamp runs in daylight once longer days fail, until all of it fails too
     Kale: unsuitable so far (less than a year of records)
       2026-10-01  unsuitable  leafing: too little light (1 of 9.65 mol/m² a day); the lamp can't make it up in 12 h a day
     """
-  with_tool(() => {
-    write_file("october.csv", october_csv)
-    write_file("leaves.json", json.encode(crops))
-    expect run_command("october.csv leaves.json --weeks") == printed(expected)
+  with_files(october_days(), crops, () => {
+    expect run_command("days.csv crops.json --weeks") == printed(expected)
   })
 }
 
@@ -408,7 +394,7 @@ fn follow_plan(plan: Str, records: [Day], crop: Crop, lamp: Int, sown: Size) {
 }
 
 test "a gardener who follows a printed plan keeps every stage within its limits" with scenarios {
-  with_tool(() => {
+  with_files([], [], () => {
     var rng = random.new(1), lit_plans = 0, daylight_plans = 0
     for round in 0..400 {
       // These are too few to repeat, so a sowing that passes only meets recorded days.
@@ -419,8 +405,7 @@ test "a gardener who follows a printed plan keeps every stage within its limits"
       // The later lamps are weak, so that some have to run in daylight.
       lamp_step = if round < 200 { 25 } else { 4 }
       (lamp, sown) = (lamp_step * (1 + rng.below(40)), rng.below(min(records.size, 10)))
-      write_file("days.csv", to_csv(records))
-      write_file("crops.json", json.encode([crop]))
+      write_files(records, [crop])
       plan = run_command("days.csv crops.json --lamp {lamp} --sow {records[sown].date}").stdout
       if plan.starts_with("Weed: unsuitable") { continue }
       follow_plan(plan, records, crop, lamp, sown)
@@ -448,15 +433,14 @@ fn try_rejected_lighting(plan: Str, crop: Crop, lamp: Int) {
 }
 
 test "a plan that's ruled out for light says what lighting fails, and it does" with scenarios {
-  with_tool(() => {
+  with_files([], [], () => {
     var rng = random.new(2), dim_plans = 0
     for _ in 0..200 {
       var records = random_records(edit rng)
       records.truncate(70)
       crop = random_crop(edit rng)
       lamp = 1 + rng.below(100)
-      write_file("days.csv", to_csv(records))
-      write_file("crops.json", json.encode([crop]))
+      write_files(records, [crop])
       plan = run_command("days.csv crops.json --lamp {lamp} --sow {records[0].date}").stdout
       if not plan.contains("can't make it up") { continue }
       try_rejected_lighting(plan, crop, lamp)
@@ -494,16 +478,13 @@ fn five_years() -> List<Day> {
   days
 }
 
-fn with_cress(scene: fn()) {
+// A crop that each kind of odd weather in those five years affects.
+fn with_five_years_of_cress(scene: fn()) {
   stages = [
     Stage { ..steady_stage("germination"), degree_days: 20, min_day_length: 12 },
     Stage { ..steady_stage("leafing"), killing_heat: 30, min_light: 10, max_day_length: 16 },
   ]
-  with_tool(() => {
-    write_file("years.csv", to_csv(five_years()))
-    write_file("cress.json", json.encode([Crop { name: "Cress", stages }]))
-    scene()
-  })
+  with_files(five_years(), [Crop { name: "Cress", stages }], scene)
 }
 
 fn printed_for_years(text: Str, last_date: Str, lamp: Int = 200) -> CommandResult {
@@ -525,30 +506,32 @@ test "--on lists a date's trials, and then a timer for each stage that needs lam
       Timer for germination: lengthen days to 12 h with 0 to 1 lamp hours
       Timer for leafing: lengthen days to 16 h, and add 0.75 h a day in daylight, with 13 to 17.25 lamp hours
     """
-  with_cress(() => {
-    expect run_command("years.csv cress.json --on 10-04")
+  with_five_years_of_cress(() => {
+    expect run_command("days.csv crops.json --on 10-04")
       == printed_for_years(expected, "2025-12-31")
   })
 }
 
 test "--on needs a calendar date and a year of records, and no other report" with scenarios {
-  with_cress(() => {
+  with_five_years_of_cress(() => {
     for text in ["02-29", "10-4", "2025-10-04"] {
-      expect run_command("years.csv cress.json --on {text}")
+      expect run_command("days.csv crops.json --on {text}")
         == refused("--on takes a date that every year has, as MM-DD, and not {text}")
     }
 
-    expect run_command("days.csv cress.json --on 01-04")
-      == refused("days.csv: this report needs a year of records")
+    write_file("short.csv", to_csv(salad_days()))
+    expect run_command("short.csv crops.json --on 01-04")
+      == refused("short.csv: this report needs a year of records")
     for other in ["--weeks", "--sow 2025-10-04"] {
-      expect run_command("years.csv cress.json --on 10-04 {other}")
+      expect run_command("days.csv crops.json --on 10-04 {other}")
         == refused("give only one of --calendar, --on, --weeks and --sow (see --help)")
     }
   })
 }
 
-// A year and a half, so that the dates from July on have just one trial.
-fn with_five_crops(scene: fn()) {
+// Crops that pass always, on all but a few dates, on only a few, never, and only with lamps.
+// There's a year and a half of records, so the dates from July on have just one trial.
+fn with_each_kind_of_calendar(scene: fn()) {
   var days = steady_days(546, from: "2025-01-01")
   (days[68].low, days[68].high) = (4, 16)  // March 10
   for april in 90..120 { days[april].day_length = 10 }
@@ -559,11 +542,7 @@ fn with_five_crops(scene: fn()) {
     Crop { name: "Melon", stages: [Stage { ..steady_stage("ripening"), base_temperature: 9 }] },
     Crop { name: "Lettuce", stages: [Stage { ..steady_stage("leafing"), min_light: 13 }] },
   ]
-  with_tool(() => {
-    write_file("years.csv", to_csv(days))
-    write_file("five.json", json.encode(crops))
-    scene()
-  })
+  with_files(days, crops, scene)
 }
 
 test "with one trial, the timer is that trial's advice, and with no pass there's none"
@@ -578,10 +557,10 @@ test "with one trial, the timer is that trial's advice, and with no pass there's
     Bean on Sep 7: passes in 0 of 1 year
       2025-09-07  unsuitable  flowering: days too long (12 h on 2025-09-07, limit 11)
     """
-  with_five_crops(() => {
-    expect run_command("years.csv five.json --on 09-07 --crop lettuce")
+  with_each_kind_of_calendar(() => {
+    expect run_command("days.csv crops.json --on 09-07 --crop lettuce")
       == printed_for_years(lettuce, "2026-06-30")
-    expect run_command("years.csv five.json --on 09-07 --crop bean --lamp 50")
+    expect run_command("days.csv crops.json --on 09-07 --crop bean --lamp 50")
       == printed_for_years(bean, "2026-06-30", lamp: 50)
   })
 }
@@ -610,8 +589,8 @@ test "--calendar has the dates to sow, then the risks, and then the rest" with s
       not   Dec 16 to Dec 18  leafing: killing night
       not   Dec 19 to Jan 10  germination: killing night
     """
-  with_cress(() => {
-    expect run_command("years.csv cress.json --calendar")
+  with_five_years_of_cress(() => {
+    expect run_command("days.csv crops.json --calendar")
       == printed_for_years(expected, "2025-12-31")
   })
 }
@@ -641,8 +620,8 @@ test "--odds moves dates from not to risk, and --lamp sets the calendar's lamp h
       not   Dec 16 to Dec 18  leafing: killing night
       not   Dec 19 to Jan 10  germination: killing night
     """
-  with_cress(() => {
-    expect run_command("years.csv cress.json --calendar --odds 60 --lamp 100")
+  with_five_years_of_cress(() => {
+    expect run_command("days.csv crops.json --calendar --odds 60 --lamp 100")
       == printed_for_years(expected, "2025-12-31", lamp: 100)
   })
 }
@@ -666,10 +645,10 @@ test "each crop has a calendar, whose lines count their worst date's years" with
     Lettuce: marginal
       sow  Jan 1 to Dec 31  1 of 1 year, harvest on day 3, with 4.25 to 4.75 lamp hours
     """
-  with_five_crops(() => {
-    expect run_command("years.csv five.json --calendar --odds 50")
+  with_each_kind_of_calendar(() => {
+    expect run_command("days.csv crops.json --calendar --odds 50")
       == printed_for_years(expected, "2026-06-30")
-    expect run_command("years.csv five.json --calendar --crop bean") == printed_for_years(
+    expect run_command("days.csv crops.json --calendar --crop bean") == printed_for_years(
       "Bean: unsuitable\n  not  Jan 1 to Dec 31  flowering: days too long",
       "2026-06-30",
     )
@@ -677,32 +656,33 @@ test "each crop has a calendar, whose lines count their worst date's years" with
 }
 
 test "--calendar needs a year of records, and no other report" with scenarios {
-  with_five_crops(() => {
+  with_each_kind_of_calendar(() => {
     write_file("short.csv", to_csv(steady_days(364, from: "2025-01-01")))
-    expect run_command("short.csv five.json --calendar")
+    expect run_command("short.csv crops.json --calendar")
       == refused("short.csv: this report needs a year of records")
     for other in ["--weeks", "--sow 2025-10-04", "--on 10-04"] {
-      expect run_command("years.csv five.json --calendar {other}")
+      expect run_command("days.csv crops.json --calendar {other}")
         == refused("give only one of --calendar, --on, --weeks and --sow (see --help)")
     }
   })
 }
 
 test "--odds is a whole number from 1 to 100, and only goes with --calendar" with scenarios {
-  with_five_crops(() => {
+  with_each_kind_of_calendar(() => {
     for (odds, exit_code) in [("0", 2), ("1", 0), ("100", 0), ("101", 2), ("79.5", 2)] {
-      expect run_command("years.csv five.json --calendar --odds {odds}").exit_code == exit_code
+      expect run_command("days.csv crops.json --calendar --odds {odds}").exit_code == exit_code
     }
 
     for options in ["--odds 80", "--on 10-04 --odds 80", "--weeks --odds 80"] {
-      expect run_command("years.csv five.json {options}")
+      expect run_command("days.csv crops.json {options}")
         == refused("--odds needs --calendar (see --help)")
     }
   })
 }
 
 // Three years with dull Octobers, a frost in the last of them, and three dark days in one December.
-fn with_four_crops(scene: fn()) {
+// The crops need a timer by night, one in daylight too, one for each of two stages, and none.
+fn with_each_kind_of_timer(scene: fn()) {
   var days = steady_days(1096, from: "2024-01-01")
   for edit day in days {
     today = "{day.date}"
@@ -730,11 +710,7 @@ fn with_four_crops(scene: fn()) {
     Crop { name: "Onion", stages: onion_stages },
     Crop { name: "Radish", stages: [Stage { ..steady_stage("growing"), min_light: 5 }] },
   ]
-  with_tool(() => {
-    write_file("years.csv", to_csv(days))
-    write_file("four.json", json.encode(crops))
-    scene()
-  })
+  with_files(days, crops, scene)
 }
 
 test "--spare sets every timer longer, and leaves the trials as they are" with scenarios {
@@ -768,8 +744,8 @@ test "--spare sets every timer longer, and leaves the trials as they are" with s
       2025-10-04  suitable  harvest 2025-10-06
       2026-10-04  suitable  harvest 2026-10-06
     """
-  with_four_crops(() => {
-    expect run_command("years.csv four.json --on 10-04 --spare 0.5")
+  with_each_kind_of_timer(() => {
+    expect run_command("days.csv crops.json --on 10-04 --spare 0.5")
       == printed_for_years(expected, "2026-12-31")
   })
 }
@@ -783,10 +759,10 @@ test "--spare 0 is the same as leaving it out" with scenarios {
       2026-10-04  unsuitable  leafing: killing night (-1 °C on 2026-10-09)
       Timer for leafing: lengthen days to 13 h with 6 to 9 lamp hours
     """
-  with_four_crops(() => {
-    expect run_command("years.csv four.json --crop lettuce --on 10-04 --spare 0")
+  with_each_kind_of_timer(() => {
+    expect run_command("days.csv crops.json --crop lettuce --on 10-04 --spare 0")
       == printed_for_years(expected, "2026-12-31")
-    expect run_command("years.csv four.json --crop lettuce --on 10-04")
+    expect run_command("days.csv crops.json --crop lettuce --on 10-04")
       == printed_for_years(expected, "2026-12-31")
   })
 }
@@ -800,8 +776,8 @@ test "--spare works with --lamp" with scenarios {
       2026-10-04  unsuitable  leafing: killing night (-1 °C on 2026-10-09)
       Timer for leafing: lengthen days to 13.25 h with 6.75 to 9.75 lamp hours
     """
-  with_four_crops(() => {
-    expect run_command("years.csv four.json --crop lettuce --on 10-04 --spare 1.75 --lamp 400")
+  with_each_kind_of_timer(() => {
+    expect run_command("days.csv crops.json --crop lettuce --on 10-04 --spare 1.75 --lamp 400")
       == printed_for_years(expected, "2026-12-31", lamp: 400)
   })
 }
@@ -815,15 +791,15 @@ test "spare hours in daylight only run for as long as a day has daylight" with s
       2026-12-01  suitable  harvest 2026-12-06
       Timer for leafing: lengthen days to 12 h, and add 8.75 h a day in daylight, with 32.25 to 36 lamp hours
     """
-  with_four_crops(() => {
-    expect run_command("years.csv four.json --crop spinach --on 12-01 --spare 6")
+  with_each_kind_of_timer(() => {
+    expect run_command("days.csv crops.json --crop spinach --on 12-01 --spare 6")
       == printed_for_years(expected, "2026-12-31")
   })
 }
 
 test "--spare never lengthens days beyond the stage's maximum" with scenarios {
-  with_four_crops(() => {
-    expect run_command("years.csv four.json --crop lettuce --on 10-04 --spare 6").stdout.contains(
+  with_each_kind_of_timer(() => {
+    expect run_command("days.csv crops.json --crop lettuce --on 10-04 --spare 6").stdout.contains(
       "Timer for leafing: lengthen days to 18 h, and add 1 h a day in daylight, with 24 to 27 lamp hours\n"
     )
   })
@@ -831,31 +807,22 @@ test "--spare never lengthens days beyond the stage's maximum" with scenarios {
 
 test "--spare is a whole number of quarter hours from 0 to 6, and only goes with --on"
     with scenarios {
-  with_four_crops(() => {
+  with_each_kind_of_timer(() => {
     for figure in ["0.3", "6.25", "-0.25", "0.251", "0.001", "half", "99999999999999999999"] {
-      outcome = run_command("years.csv four.json --on 10-04 --spare {figure}")
+      outcome = run_command("days.csv crops.json --on 10-04 --spare {figure}")
       expect outcome.exit_code == 2 and outcome.stdout == "" and outcome.stderr.contains("--spare")
     }
 
     for options in ["--calendar --spare 0.5", "--weeks --spare 1", "--spare 0"] {
-      expect run_command("years.csv four.json {options}")
+      expect run_command("days.csv crops.json {options}")
         == refused("--spare needs --on (see --help)")
     }
   })
 }
 
-// Two mild days complete it.
-fn bean_stage() -> Stage {
-  Stage { name: "growing", base_temperature: 5, degree_days: 20, max_days: 30, killing_cold: 0 }
-}
-
-fn write_bean(stage: Stage) {
-  write_file("bean.json", json.encode([Crop { name: "Bean", stages: [stage] }]))
-}
-
-// Mild days that end in a frost, with a column of notes whose last few are given.
+// Steady days that end in a frost, with a column of notes whose last few are given.
 fn noted_csv(count: Size, from: Str, last_notes: [Str]) -> Text {
-  var days = mild_days(count, from)
+  var days = steady_days(count, from)
   days[count - 1].low = -5
   var lines = to_csv(days).lines().map(line => "{line},")
   lines[0] += "note"
@@ -863,6 +830,10 @@ fn noted_csv(count: Size, from: Str, last_notes: [Str]) -> Text {
   lines.join("\n") + "\n"
 }
 
+// For a test that writes a climate of its own.
+fn with_bean(scene: fn()) { with_files([], [bean()], scene) }
+
+// The bean's weeks on nine days from May 1, the last of which has a frost.
 const bean_weeks = """
   Bean: suitable
     2026-05-01  suitable    harvest 2026-05-02
@@ -877,10 +848,9 @@ fn refused_for_quote(line: Int) -> CommandResult {
 }
 
 test "ditto marks that would hide the last record, or the first, are refused" with scenarios {
-  with_tool(() => {
-    write_bean(Stage { ..bean_stage(), degree_days: 100 })
+  with_bean(() => {
     write_file("notes.csv", noted_csv(375, "2025-01-01", ["door left open", `"`, `"`]))
-    expect run_command("notes.csv bean.json --sow 2026-01-05") == refused_for_quote(line: 375)
+    expect run_command("notes.csv crops.json --sow 2026-01-09") == refused_for_quote(line: 375)
 
     var text = "note,date,low,high,light,day_length\n"
     for at, row in to_csv(mild_days(9, from: "2026-05-01")).lines()[1..] {
@@ -888,7 +858,7 @@ test "ditto marks that would hide the last record, or the first, are refused" wi
     }
 
     write_file("notes.csv", text)
-    expect run_command("notes.csv bean.json --weeks") == refused_for_quote(line: 2)
+    expect run_command("notes.csv crops.json --weeks") == refused_for_quote(line: 2)
   })
 }
 
@@ -896,33 +866,29 @@ test "a quoted note may hold a date, or a line break" with scenarios {
   var notes = List.filled<Str>(9, "")
   notes[0] = `"sown, as on 2025-05-01"`
   (notes[7], notes[8]) = ("\"vent stuck,\nmended at noon\"", `"a ""hard"" frost"`)
-  with_tool(() => {
-    write_bean(bean_stage())
+  with_bean(() => {
     write_file("notes.csv", noted_csv(9, "2026-05-01", notes))
-    expect run_command("notes.csv bean.json --weeks") == printed(bean_weeks)
+    expect run_command("notes.csv crops.json --weeks") == printed(bean_weeks)
   })
 }
 
-// A crop's JSON, with a stage of each name. The first has a longest day, and the rest need lamps.
-fn crop_json(name: Str, stage_names: [Str]) -> Text {
-  needs = `"base_temperature": 5, "degree_days": 100, "max_days": 30, "killing_cold": 0`
-  stages = List.filled_by(stage_names.size, at => {
-    light: Str = if at == 0 { `"max_day_length": 12` } else { `"min_light": 13` }
-    `{"name": ` + "{json.quote(stage_names[at])}, {needs}, {light}}"
-  })
-
-  `{"name": ` + json.quote(name) + `, "stages": [` + stages.join(", ") + "]}"
+// It has a stage of each name. In mild days the first is at its longest day, and the rest need
+// lamps.
+fn crop_with_stages(name: Str, stage_names: [Str]) -> Crop {
+  var stages = stage_names.map(stage => Stage { ..steady_stage(stage), min_light: 13 })
+  stages[0] = Stage { ..stages[0], min_light: 0, max_day_length: 12 }
+  Crop { name, stages }
 }
 
 test "a crop with two stages of one name is refused, whichever report or crop is asked for"
     with scenarios {
-  (pea, bean) = (crop_json("Pea", ["growing"]), crop_json("Bean", ["growing", "growing"]))
-  with_tool(() => {
-    write_file("year.csv", to_csv(mild_days(365, from: "2025-01-01")))
-    write_file("two.json", "[{pea}, {bean}]")
+  // A Crop can't repeat a name, so that's done in its JSON.
+  crops = [crop_with_stages("Pea", ["growing"]), crop_with_stages("Leek", ["growing", "again"])]
+  with_files(mild_days(365, from: "2025-01-01"), [], () => {
+    write_file("crops.json", json.encode(crops).replace("again", "growing"))
     for options in ["--on 05-01", "", "--weeks", "--calendar", "--sow 2025-05-01", "--crop pea"] {
-      expect run_command("year.csv two.json {options}")
-        == refused(`two.json: Bean has two stages named "growing"`)
+      expect run_command("days.csv crops.json {options}")
+        == refused(`crops.json: Leek has two stages named "growing"`)
     }
   })
 }
@@ -937,12 +903,11 @@ test "no two of a crop's timers or pieces of lamp advice are printed under one n
   }
 
   stage_names.push(["sprouting"] + names)
-  with_tool(() => {
-    write_file("year.csv", to_csv(mild_days(365)))
+  with_files(mild_days(365), [], () => {
     for stages in stage_names {
-      write_file("bean.json", "[{crop_json("Bean", stages)}]")
+      write_file("crops.json", json.encode([crop_with_stages("Pea", stages)]))
       for (options, lines_per_stage) in [("--on 05-01", 2), ("--sow 2026-05-01", 1)] {
-        lines = run_command("year.csv bean.json {options}").stdout.lines()
+        lines = run_command("days.csv crops.json {options}").stdout.lines()
         labels = lines.filter(line => line.contains("lengthen days")).map(line => line.cut(':').0)
         expect Set.of(labels).size == lines_per_stage * (stages.size - 1)
       }
@@ -959,12 +924,11 @@ test "ignored columns may share a name, but a second low is refused by its name"
     lows += "2026-05-0{day},{low},20,12,12,10\n"
   }
 
-  with_tool(() => {
-    write_bean(bean_stage())
+  with_bean(() => {
     write_file("flags.csv", flags)
     write_file("lows.csv", lows)
-    expect run_command("flags.csv bean.json --weeks") == printed(bean_weeks)
-    expect run_command("lows.csv bean.json")
+    expect run_command("flags.csv crops.json --weeks") == printed(bean_weeks)
+    expect run_command("lows.csv crops.json")
       == refused("lows.csv: line 1: two columns are named low")
   })
 }
@@ -977,13 +941,12 @@ test "a quote inside a note is ordinary text" with scenarios {
       sow  2026-05-01  harvest 2026-05-02
       not  2026-05-08  growing: killing night
     """
-  with_tool(() => {
-    write_bean(bean_stage())
+  with_bean(() => {
     write_file("tabs.csv", noted_csv(9, "2026-05-01", notes).replace(",", "\t"))
-    expect run_command("tabs.csv bean.json --weeks") == printed(bean_weeks)
+    expect run_command("tabs.csv crops.json --weeks") == printed(bean_weeks)
     notes[1] = `"aired, briefly"`
     write_file("notes.csv", noted_csv(9, "2026-05-01", notes))
-    expect run_command("notes.csv bean.json") == printed(summary)
+    expect run_command("notes.csv crops.json") == printed(summary)
   })
 }
 
@@ -1013,30 +976,23 @@ test "a Nordic spreadsheet is read, with its rows in any order" with scenarios {
       2026-05-03  -0.50  20.50       10.000  11.26       16.70           -
       2026-05-04   5.00  15.00       20.000  12.00       16.80           -
     """
-  with_tool(() => {
+  with_files([], [Crop { name: "Grænkál", stages }], () => {
     write_file("days.csv", rows.join("\r\n") + "\r\n")
-    write_file("crops.json", json.encode([Crop { name: "Grænkál", stages }]))
     expect run_command("days.csv crops.json --sow 2026-05-01") == printed(expected)
   })
 }
 
 test "bars may separate the cells" with scenarios {
-  var days = may_days()
-  days.truncate(9)
+  var days = may_days(9)
   days[8].high = 30
   stage = Stage { ..steady_stage("leafing"), degree_days: 20, killing_heat: 30 }
-  crops = [
-    Crop { name: "Bean", stages: [steady_stage("growing")] },
-    Crop { name: "Grænkál", stages: [stage] },
-  ]
   expected = """
     Grænkál: suitable
       2026-05-01  suitable    harvest 2026-05-02
       2026-05-08  unsuitable  leafing: killing heat (30 °C on 2026-05-09)
     """
-  with_tool(() => {
+  with_files([], [bean(), Crop { name: "Grænkál", stages: [stage] }], () => {
     write_file("days.csv", to_csv(days).replace(",", "|"))
-    write_file("crops.json", json.encode(crops))
     expect run_command("days.csv crops.json --crop GRÆNKÁL --weeks") == printed(expected)
   })
 }
@@ -1044,7 +1000,7 @@ test "bars may separate the cells" with scenarios {
 test "a climate that can be read with two separators is refused" with scenarios {
   text = "date;low;high;light;day_length;a,date,low,high,light,day_length,b\n"
     + "2026-05-01;5;15;10;16;a,2026-05-01,-5,0,1,1,b\n"
-  with_tool(() => {
+  with_bean(() => {
     write_file("days.csv", text)
     expect run_command("days.csv crops.json")
       == refused("days.csv: the columns can be read with more than one separator")
@@ -1052,16 +1008,15 @@ test "a climate that can be read with two separators is refused" with scenarios 
 }
 
 test "a missing day is refused by the dates on either side of it" with scenarios {
-  days = may_days()
-  with_tool(() => {
-    write_file("days.csv", to_csv(days[..2] + days[3..5]))
+  days = may_days(5)
+  with_files(days[..2] + days[3..], [bean()], () => {
     expect run_command("days.csv crops.json")
       == refused("days.csv: days are missing between 2026-05-02 and 2026-05-04")
   })
 }
 
 test "a misspelled limit is refused by its name" with scenarios {
-  with_tool(() => {
+  with_salad(() => {
     write_file("crops.json", json.encode([salad()]).replace("max_day_length", "max_daylength"))
     outcome = run_command("days.csv crops.json")
     expect outcome.exit_code == 2 and outcome.stdout == ""
@@ -1081,9 +1036,7 @@ test "stages whose names would be printed alike are numbered" with scenarios {
                             leafing\u{fffd} (stage 1): too little light (6 of 7 mol/m² a day); lengthen days to 11.5 h with 4.5 lamp hours
                             leafing\u{fffd} (stage 2): too little light (6 of 8 mol/m² a day); lengthen days to 13 h with 9 lamp hours
     """
-  with_tool(() => {
-    write_file("days.csv", to_csv(days))
-    write_file("crops.json", json.encode([Crop { name: "Pea", stages }]))
+  with_files(days, [Crop { name: "Pea", stages }], () => {
     expect run_command("days.csv crops.json --weeks") == printed(expected)
   })
 }
@@ -1098,11 +1051,7 @@ fn with_dim_leap_year(scene: fn()) {
     Crop { name: "Spinach", stages: [Stage { ..stage, min_light: 8, max_day_length: 14.1 }] },
     Crop { name: "Leek", stages: [Stage { ..stage, degree_days: 700, max_days: 90 }] },
   ]
-  with_tool(() => {
-    write_file("days.csv", to_csv(days))
-    write_file("crops.json", json.encode(crops))
-    scene()
-  })
+  with_files(days, crops, scene)
 }
 
 test "spare time beyond a stage's maximum goes in daylight, unrounded" with scenarios {
