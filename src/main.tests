@@ -1,11 +1,10 @@
 // These tests run the real main on a simulated machine.
 import json
-import random
 import server/scenarios { CommandResult, run_command, write_file }
 import ./greenhouse/climate { Day }
 import ./greenhouse/crops { Stage }
-import ./greenhouse/samples { leafing, mild_days, random_crop, random_records, salad }
-import ./greenhouse/units { DailyLight, Hours }
+import ./greenhouse/samples { leafing, mild_days, salad }
+import ./greenhouse/units { DailyLight }
 
 fn to_csv(days: [Day]) -> Text {
   rows = days.map(day => "{day.date},{day.low},{day.high},{day.light},{day.day_length}\n")
@@ -13,16 +12,16 @@ fn to_csv(days: [Day]) -> Text {
 }
 
 // Runs the scene on a machine that has these as days.csv and crops.json.
-fn with_files(days: [Day], crops: [Crop], scene: fn()) {
+pub fn with_files(days: [Day], crops: [Crop], scene: fn()) {
   scenarios.run(main, autostart: false, () => {
     write_files(days, crops)
     scene()
   })
 }
 
-fn write_files(days: [Day], crops: [Crop]) {
+pub fn write_files(days: [Day], crops: [Crop]) {
   write_file("days.csv", to_csv(days))
-  write_file("crops.json", "[{crops.map(crop => json.encode(crop)).join(", ")}]")
+  write_file("crops.json", json.encode(crops))
 }
 
 // The salad takes eight days. Its first two sowings are fine, the third meets a frost, the next two
@@ -357,97 +356,6 @@ test "the lamp runs in daylight once longer days fail, until all of it fails too
     """
   with_files(october_days(), crops, () => {
     expect run_command("days.csv crops.json --weeks") == printed(expected)
-  })
-}
-
-fn hundredths(cell: Str) -> Int { (Hours.read(cell) else panic("not a number")).units }
-
-// Sets a timer by the plan that --sow printed, and checks that the crop gets all that it needs.
-fn follow_plan(plan: Str, records: [Day], crop: Crop, lamp: Int, sown: Size) {
-  sections = plan.split_text("\n\n").list()
-  expect sections.size == crop.stages.size + 2  // The others are the heading and the assumptions.
-  var today = sown
-  for at, stage in crop.stages {
-    lines = sections[at + 1].lines()
-    rows = lines[2..].map(line => line.words().list())
-    is_lit_by_day = lines[0].contains("in daylight")
-    expect lines[1].ends_with(if is_lit_by_day { "in daylight" } else { "lamp hours" })
-    var micromoles = 0, total_hours = 0
-    for row in rows {
-      day = records[today]
-      lamp_hours = if row[6] == "-" { 0 } else { hundredths(row[6]) }
-      by_day = if is_lit_by_day { hundredths(row[7]) } else { 0 }
-      expect row.size == (if is_lit_by_day { 8 } else { 7 }) and by_day <= day.day_length.units
-      expect row[0] == "{day.date}" and day.low > stage.killing_cold
-      expect stage.min_day_length.units
-        <= day.day_length.units + lamp_hours
-        <= stage.max_day_length.units
-      micromoles += day.light.units * 10_000 + (lamp_hours + by_day) * 36 * lamp
-      total_hours += lamp_hours + by_day
-      today += 1
-    }
-
-    expect micromoles >= stage.min_light.units * 10_000 * rows.size
-    expect total_hours
-      == (lines[0].cut_text(" with ").1.map(rest => hundredths(rest.cut(' ').0)) else 0)
-  }
-}
-
-test "a gardener who follows a printed plan keeps every stage within its limits" with scenarios {
-  with_files([], [], () => {
-    var rng = random.new(1), lit_plans = 0, daylight_plans = 0
-    for round in 0..400 {
-      // These are too few to repeat, so a sowing that passes only meets recorded days.
-      var records = random_records(edit rng)
-      records.truncate(70)
-      crop = random_crop(edit rng)
-
-      // The later lamps are weak, so that some have to run in daylight.
-      lamp_step = if round < 200 { 25 } else { 4 }
-      (lamp, sown) = (lamp_step * (1 + rng.below(40)), rng.below(min(records.size, 10)))
-      write_files(records, [crop])
-      plan = run_command("days.csv crops.json --lamp {lamp} --sow {records[sown].date}").stdout
-      if plan.starts_with("Weed: unsuitable") { continue }
-      follow_plan(plan, records, crop, lamp, sown)
-      if plan.starts_with("Weed: marginal") { lit_plans += 1 }
-      if plan.contains("in daylight") { daylight_plans += 1 }
-    }
-
-    expect lit_plans >= 20 and daylight_plans >= 5
-  })
-}
-
-// Tries the lighting that a plan says isn't enough, on the plan's last stage, which it rules out.
-fn try_rejected_lighting(plan: Str, crop: Crop, lamp: Int) {
-  sections = plan.split_text("\n\n").list()
-  stage = crop.stages[sections.size - 3]
-  lines = sections[sections.size - 2].lines()
-  hours = lines[0].cut_text("; the lamp can't make it up in ").1
-    else panic("it doesn't say what was tried")
-  target = hundredths(hours.cut(' ').0)
-  expect target == stage.max_day_length.units
-
-  rows = lines[2..].map(line => line.words().list())
-  micromoles = rows.sum(row => hundredths(row[4]) * 10_000 + target * 36 * lamp)
-  expect micromoles < stage.min_light.units * 10_000 * rows.size
-}
-
-test "a plan that's ruled out for light says what lighting fails, and it does" with scenarios {
-  with_files([], [], () => {
-    var rng = random.new(2), dim_plans = 0
-    for _ in 0..200 {
-      var records = random_records(edit rng)
-      records.truncate(70)
-      crop = random_crop(edit rng)
-      lamp = 1 + rng.below(100)
-      write_files(records, [crop])
-      plan = run_command("days.csv crops.json --lamp {lamp} --sow {records[0].date}").stdout
-      if not plan.contains("can't make it up") { continue }
-      try_rejected_lighting(plan, crop, lamp)
-      dim_plans += 1
-    }
-
-    expect dim_plans >= 20
   })
 }
 

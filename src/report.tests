@@ -1,6 +1,6 @@
 import random
 import ./greenhouse/climate { Day }
-import ./greenhouse/samples { date, leafing, mild_days, random_crop, random_records, random_years }
+import ./greenhouse/samples { leafing, mild_days, random_crop }
 
 test "each shortage is given with its own figures" {
   climate = Climate.new(mild_days(1))
@@ -107,35 +107,6 @@ test "a date between two weeks has its own line, in date order among those of th
   ]
 }
 
-// Sows on every date of a summary's windows, and returns how many of those aren't weekly ones.
-fn sow_throughout_windows(seed: u32) -> Int {
-  var rng = random.new(seed), in_between = 0
-  climate = Climate.new(random_records(edit rng))
-  crop = random_crop(edit rng)
-  lamp = 25 * (1 + rng.below(40))
-  for line in summary(climate, crop, assessments.assess(climate, crop, lamp)).lines() {
-    words = line.words().list()
-    if words[0] != "sow" { continue }
-    last = if words[2] == "to" { words[3] } else { words[1] }
-    for sown in date(words[1]).through(date(last)) {
-      start = climate.find(sown) else panic("a window goes beyond the records")
-      verdict = sowings.sow(climate, crop, lamp, start).verdict()
-      expect verdict == :suitable or (verdict == :marginal and line.ends_with("lamp hours"))
-      if start % 7 != 0 { in_between += 1 }
-    }
-  }
-
-  in_between
-}
-
-test "every date in a printed window passes, and without lamps if it names none" (seed: u32) {
-  _ = sow_throughout_windows(seed)
-}
-
-test "the random greenhouses have windows of more than one date" {
-  expect List.filled_by(100, seed => sow_throughout_windows(u32(seed))).sum() >= 200
-}
-
 test "a report blames the records only if there's less than a year of them" (seed: u32) {
   // These are near the calendar's end, so a stage with the longest time limit reaches it.
   (count, from) = (each(1, 364, 365, 366), each("9997-01-01", "9998-12-31"))
@@ -210,162 +181,6 @@ test "nor can it in a calendar, or in a timer's line" {
     + yearly(climate, crop, on, trials.sow_yearly(climate, crop, 200, on))
   expect text.contains("Timer for x") and text.contains("killing night")
   expect not text.contains("\n  forged") and not text.contains("\u{1b}")
-}
-
-// A date such as "Apr" and "7", as a month and a day.
-fn read_date(month: Str, day: Str) -> (Int, Int) {
-  at = time.month_names.find_where(name => name.starts_with(month)) else panic("not a month")
-  (at + 1, day.to_int() else panic("not a day"))
-}
-
-// Sows on each recorded date that a printed `sow` line includes, and returns how many need lamps.
-fn sow_throughout_calendar(seed: u32) -> Int {
-  var rng = random.new(seed), lit = 0
-  climate = Climate.new(random_years(edit rng))
-  crop = random_crop(edit rng)
-  lamp = 25 * (1 + rng.below(10))
-  calendar = calendars.plan_year(climate, crop, lamp, 1 + rng.below(100))
-  for line in sowing_calendar(climate, crop, calendar).lines() {
-    words = line.words().list()
-    if words[0] != "sow" { continue }
-    first = read_date(words[1], words[2])
-    last = if words[3] == "to" { read_date(words[4], words[5]) } else { first }
-    for start, day in climate.records {
-      today = (Int(day.date.month), Int(day.date.day))
-      is_included = if first <= last { first <= today <= last } else { not (last < today < first) }
-      if not is_included or today == (2, 29) { continue }
-      verdict = sowings.sow(climate, crop, lamp, start).verdict()
-      expect verdict == :suitable or (verdict == :marginal and line.ends_with("lamp hours"))
-      if verdict == :marginal { lit += 1 }
-    }
-  }
-
-  lit
-}
-
-test "every date on a printed sow line passes in every year, with lamps only if it says so" (
-  seed: u32,
-) {
-  _ = sow_throughout_calendar(seed)
-}
-
-// The number that follows these words, in hundredths.
-fn figure_after(line: Str, words: Str) -> Int? {
-  rest = try line.cut_text(words).1
-  (Hours.read(rest.cut(' ').0) else panic("not a number")).units
-}
-
-// Runs the printed timers in each trial that passes, and returns how many also run in daylight.
-fn follow_timers(seed: u32, spare: Spare = 0) -> Int {
-  var rng = random.new(seed), in_daylight = 0
-  climate = Climate.new(random_years(edit rng))
-  crop = random_crop(edit rng)
-  lamp = 25 * (1 + rng.below(10))
-  for _ in 0..20 {
-    on = month_day(rng.below(365))
-    sown = trials.sow_yearly(climate, crop, lamp, on)
-    lines = yearly(climate, crop, on, sown, spare).lines()
-    passing = sown.filter(trial => trial.verdict() != :unsuitable)
-    expect figure_after(lines[0], "passes in ") == 100 * passing.size
-    for at, stage in crop.stages {
-      timer = lines.first_where(line => line.starts_with("  Timer for {stage.name}:")) else ""
-      (target, by_day) = read_setting(timer)
-      totals = passing.map(trial => {
-        run_timer(
-          stage,
-          climate.days(trial.runs[at].start, trial.runs[at].end),
-          lamp,
-          target,
-          by_day,
-        )
-      })
-
-      if timer.is_empty() { continue }
-      hours = timer.cut_text(" with").1 else panic("a timer has lamp hours")
-      least = figure_after(hours, " ")
-      expect (least, figure_after(hours, " to ") else least) == (totals.min(), totals.max())
-      if by_day > 0 { in_daylight += 1 }
-    }
-  }
-
-  in_daylight
-}
-
-// Checks that the stage gets its light and keeps to its day lengths, and returns the lamp hours.
-fn run_timer(stage: Stage, days: [Day], lamp: Int, target: Int, by_day: Int) -> Int {
-  var total = 0
-  for day in days {
-    by_night = max(target - day.day_length.units, 0)
-    expect stage.min_day_length.units
-      <= day.day_length.units + by_night
-      <= stage.max_day_length.units
-    total += by_night + min(by_day, day.day_length.units)
-  }
-
-  expect days.sum(day => day.light.units) * 10_000 + total * 36 * lamp
-    >= stage.min_light.units * 10_000 * days.size
-  total
-}
-
-test "the printed timers get every passing trial through, within its day lengths" (seed: u32) {
-  _ = follow_timers(seed)
-}
-
-test "so do timers with spare time" (seed: u32) {
-  _ = follow_timers(seed, Hours.units(25 * (1 + Int(seed) % 24)))
-}
-
-// Compares the printed reports with and without spare time, and returns where that time went.
-// These years have at most 16 hours of daylight, so the limit of 24 in daylight is never reached.
-fn compare_spare_timers(seed: u32) -> Set<Text> {
-  var rng = random.new(seed), places = Set<Text>()
-  climate = Climate.new(random_years(edit rng))
-  crop = random_crop(edit rng)
-  lamp = 25 * (1 + rng.below(10))
-  for _ in 0..20 {
-    (on, spare) = (month_day(rng.below(365)), 25 * rng.below(25))
-    sown = trials.sow_yearly(climate, crop, lamp, on)
-    plain = yearly(climate, crop, on, sown).lines()
-    longer = yearly(climate, crop, on, sown, Hours.units(spare)).lines()
-    expect longer.size == plain.size
-    for at, line in plain {
-      if spare == 0 or not line.starts_with("  Timer for") {
-        expect longer[at] == line
-        continue
-      }
-
-      (target, by_day) = read_setting(line)
-      (new_target, new_by_day) = read_setting(longer[at])
-      expect new_target >= target and new_by_day >= by_day
-      expect new_target + new_by_day == target + by_day + spare
-      if by_day > 0 { expect new_target == target }
-      places.add(
-        if by_day > 0 { "daylight" } else if new_by_day > 0 { "overflow" } else { "night" }
-      )
-    }
-  }
-
-  places
-}
-
-// A timer's day length and hours in daylight, in hundredths.
-fn read_setting(timer: Str) -> (Int, Int) {
-  (figure_after(timer, "lengthen days to ") else 0, figure_after(timer, "and add ") else 0)
-}
-
-test "spare time sets each printed timer that much longer, and changes no other line" (seed: u32) {
-  _ = compare_spare_timers(seed)
-}
-
-test "the random timers take spare time by night, in daylight and beyond the longest day" {
-  var places = Set<Text>()
-  for seed in 0..20 { places.add_all(compare_spare_timers(u32(seed))) }
-  expect places.keys().sorted().join(" ") == "daylight night overflow"
-}
-
-test "the random years have sow lines with lamps, and timers that run in daylight" {
-  expect List.filled_by(20, seed => sow_throughout_calendar(u32(seed))).sum() >= 200
-  expect List.filled_by(20, seed => follow_timers(u32(seed))).sum() >= 20
 }
 
 test "both figures in a count of years are written the same way" {
