@@ -4,9 +4,12 @@ import server/scenarios { CommandResult, run_command, write_file }
 import ./greenhouse/climate { Day }
 import ./greenhouse/crops { Stage }
 import ./greenhouse/samples { leafing, mild_days, salad }
-import ./greenhouse/units { DailyLight }
+import ./command/greenhouses {
+  bean, may_days, october_days, salad_days, short_day_crop, steady_days, steady_stage,
+  with_dim_leap_year, with_each_kind_of_calendar, with_five_years_of_cress, with_salad,
+}
 
-fn to_csv(days: [Day]) -> Text {
+pub fn to_csv(days: [Day]) -> Text {
   rows = days.map(day => "{day.date},{day.low},{day.high},{day.light},{day.day_length}\n")
   "date,low,high,light,day_length\n" + rows.join("")
 }
@@ -24,25 +27,11 @@ pub fn write_files(days: [Day], crops: [Crop]) {
   write_file("crops.json", json.encode(crops))
 }
 
-// The salad takes eight days. Its first two sowings are fine, the third meets a frost, the next two
-// need lamps, and the last outlasts the records.
-fn salad_days() -> List<Day> {
-  var days = mild_days(40)
-  days[18].low = -1.5
-  for number in 24..40 {
-    days[number].light = if number < 31 { 9.28 } else { 8.56 }
-  }
-
-  days
-}
-
-fn with_salad(scene: fn()) { with_files(salad_days(), [salad()], scene) }
-
-fn printed(text: Str, lamp: Int = 200) -> CommandResult {
+pub fn printed(text: Str, lamp: Int = 200) -> CommandResult {
   CommandResult { stdout: "{text}\n\nLamp hours are for a lamp of {lamp} µmol/m²/s.\n" }
 }
 
-fn refused(message: Str) -> CommandResult {
+pub fn refused(message: Str) -> CommandResult {
   CommandResult { exit_code: 2, stderr: "greenhouse: {message}\n" }
 }
 
@@ -57,27 +46,6 @@ test "the summary has the verdict, the windows and what rules out the rest" with
   with_salad(() => {
     expect run_command("days.csv crops.json") == printed(expected)
   })
-}
-
-// Steady days from May 1, with 10 mol of light in 16 hours.
-fn may_days(count: Size) -> List<Day> {
-  steady_days(count, from: "2026-05-01").map(day => Day { ..day, light: 10, day_length: 16 })
-}
-
-// Two steady days complete it.
-fn bean() -> Crop {
-  Crop {
-    name: "Bean",
-    stages: [Stage { ..steady_stage("growing"), degree_days: 20, min_light: 8 }],
-  }
-}
-
-// Three dark days with a mean of 10 °C, the last of which is very short.
-fn october_days() -> List<Day> {
-  var days = mild_days(3, from: "2026-10-01")
-    .map(day => Day { ..day, low: 5, high: 15, light: 1, day_length: 10 })
-  days[2].day_length = 2
-  days
 }
 
 test "a frost between two weekly sowings splits their window, and is named" with scenarios {
@@ -119,18 +87,6 @@ test "a weaker lamp saves fewer sowings" with scenarios {
     expect run_command("days.csv crops.json --lamp 1").exit_code == 0
     expect run_command("days.csv crops.json --lamp 10000").exit_code == 0
     expect run_command("days.csv crops.json --lamp 10001").exit_code == 2
-  })
-}
-
-test "a bad file is named, with what's wrong with it" with scenarios {
-  with_salad(() => {
-    write_file("gap.csv", to_csv(salad_days()).replace("2026-01-05", "2026-02-10"))
-    write_file("bare.json", `[{"name": "Salad", "stages": []}]`)
-    expect run_command("x crops.json") == refused(`"x": no such file or folder`)
-    expect run_command("gap.csv crops.json")
-      == refused("gap.csv: days are missing between 2026-01-04 and 2026-01-06")
-    expect run_command("days.csv bare.json")
-      == refused(`bare.json: "[0].stages": must have at least one stage`)
   })
 }
 
@@ -266,31 +222,6 @@ test "a December sowing meets January's frost, and the report says that the year
   })
 }
 
-test "max_days may be 9,999, and no more" with scenarios {
-  melon = `[{"name": "Melon", "stages": [{"name": "germination", "base_temperature": 20,`
-    + ` "degree_days": 30, "max_days": 9999, "killing_cold": 0}]}]`
-  expected = """
-    Melon: unsuitable
-      not  2026-01-01 to 2026-12-31  germination: too little warmth
-
-    Lamp hours are for a lamp of 200 µmol/m²/s.
-    Days after 2026-12-31 repeat the last recorded year.
-    """
-  with_files(mild_days(365), [], () => {
-    write_file("crops.json", melon)
-    expect run_command("days.csv crops.json") == CommandResult { stdout: "{expected}\n" }
-    for (max_days, rule) in [
-      (10_000, "at most 9,999"),
-      (Int.max_value(), "at most 9,999"),
-      (0, "more than 0"),
-    ] {
-      write_file("crops.json", melon.replace("9999", "{max_days}"))
-      expect run_command("days.csv crops.json")
-        == refused(`crops.json: "[0].stages[0].max_days": must be ` + rule)
-    }
-  })
-}
-
 test "a stage that the repeated year never warms isn't blamed on the records" with scenarios {
   // The year only has to repeat once before the calendar ends.
   stage = Stage { ..leafing(), base_temperature: 15, max_days: 9_999 }
@@ -309,11 +240,6 @@ test "a dim stage isn't ruled out if the lamp can save it in daylight" with scen
       == "leafing: too little light (2 of 10 mol/m² a day); lengthen days to 16 h,"
         + " and add 7.25 h a day in daylight, with 56.25 lamp hours"
   })
-}
-
-// The three October days complete it, and can be lengthened to 12 hours.
-fn short_day_crop(name: Str, min_light: DailyLight) -> Crop {
-  Crop { name, stages: [Stage { ..steady_stage("leafing"), min_light, max_day_length: 12 }] }
 }
 
 test "--sow lists the hours in daylight, and a short day gets just what it has" with scenarios {
@@ -359,43 +285,7 @@ test "the lamp runs in daylight once longer days fail, until all of it fails too
   })
 }
 
-// Days with a mean of 10 °C, and 12 mol of light in 12 hours.
-fn steady_days(count: Size, from: Str) -> List<Day> {
-  mild_days(count, from).map(day => Day { ..day, low: 8, high: 12 })
-}
-
-// A stage that three of those days complete.
-fn steady_stage(name: crops.Name) -> Stage {
-  Stage { name, base_temperature: 0, degree_days: 30, max_days: 10, killing_cold: 0 }
-}
-
-// Five years with frosty winters, a few odd nights and days, and three odd Octobers.
-fn five_years() -> List<Day> {
-  var days = steady_days(1826, from: "2021-01-01")
-  frosts = ["2021-06-10", "2021-07-10", "2022-05-04", "2023-06-10", "2023-10-05", "2024-02-29"]
-  for edit day in days {
-    today = "{day.date}"
-    if today[5..] >= "12-20" or today[5..] <= "01-10" { (day.low, day.high) = (-2, 2) }
-    if frosts.any(frost => frost == today) { (day.low, day.high) = (-1, 21) }
-    if today == "2024-07-10" or today == "2025-06-10" { day.high = 31 }
-    if "2022-10-01" <= today <= "2022-10-10" { day.light = 8 }
-    if "2024-10-05" <= today <= "2024-10-08" { (day.light, day.day_length) = (6, 11) }
-    if "2025-10-01" <= today <= "2025-10-10" { (day.low, day.high, day.day_length) = (6, 10, 13.5) }
-  }
-
-  days
-}
-
-// A crop that each kind of odd weather in those five years affects.
-fn with_five_years_of_cress(scene: fn()) {
-  stages = [
-    Stage { ..steady_stage("germination"), degree_days: 20, min_day_length: 12 },
-    Stage { ..steady_stage("leafing"), killing_heat: 30, min_light: 10, max_day_length: 16 },
-  ]
-  with_files(five_years(), [Crop { name: "Cress", stages }], scene)
-}
-
-fn printed_for_years(text: Str, last_date: Str, lamp: Int = 200) -> CommandResult {
+pub fn printed_for_years(text: Str, last_date: Str, lamp: Int = 200) -> CommandResult {
   ending = "Days after {last_date} repeat the last recorded year.\n"
   CommandResult { stdout: printed(text, lamp).stdout + ending }
 }
@@ -435,22 +325,6 @@ test "--on needs a calendar date and a year of records, and no other report" wit
         == refused("give only one of --calendar, --on, --weeks and --sow (see --help)")
     }
   })
-}
-
-// Crops that pass always, on all but a few dates, on only a few, never, and only with lamps.
-// There's a year and a half of records, so the dates from July on have just one trial.
-fn with_each_kind_of_calendar(scene: fn()) {
-  var days = steady_days(546, from: "2025-01-01")
-  (days[68].low, days[68].high) = (4, 16)  // March 10
-  for april in 90..120 { days[april].day_length = 10 }
-  crops = [
-    Crop { name: "Kale", stages: [steady_stage("leafing")] },
-    Crop { name: "Basil", stages: [Stage { ..steady_stage("leafing"), killing_cold: 5 }] },
-    Crop { name: "Bean", stages: [Stage { ..steady_stage("flowering"), max_day_length: 11 }] },
-    Crop { name: "Melon", stages: [Stage { ..steady_stage("ripening"), base_temperature: 9 }] },
-    Crop { name: "Lettuce", stages: [Stage { ..steady_stage("leafing"), min_light: 13 }] },
-  ]
-  with_files(days, crops, scene)
 }
 
 test "with one trial, the timer is that trial's advice, and with no pass there's none"
@@ -726,240 +600,6 @@ test "--spare is a whole number of quarter hours from 0 to 6, and only goes with
         == refused("--spare needs --on (see --help)")
     }
   })
-}
-
-// Steady days that end in a frost, with a column of notes whose last few are given.
-fn noted_csv(count: Size, from: Str, last_notes: [Str]) -> Text {
-  var days = steady_days(count, from)
-  days[count - 1].low = -5
-  var lines = to_csv(days).lines().map(line => "{line},")
-  lines[0] += "note"
-  for at, note in last_notes { lines[lines.size - last_notes.size + at] += note }
-  lines.join("\n") + "\n"
-}
-
-// For a test that writes a climate of its own.
-fn with_bean(scene: fn()) { with_files([], [bean()], scene) }
-
-// The bean's weeks on nine days from May 1, the last of which has a frost.
-const bean_weeks = """
-  Bean: suitable
-    2026-05-01  suitable    harvest 2026-05-02
-    2026-05-08  unsuitable  growing: killing night (-5 °C on 2026-05-09)
-  """
-
-fn refused_for_quote(line: Int) -> CommandResult {
-  refused(
-    "notes.csv: line {line}: a quoted cell holds a line break and a date, so it may hide a record"
-      + " (is a quote there meant as a ditto mark?)"
-  )
-}
-
-test "ditto marks that would hide the last record, or the first, are refused" with scenarios {
-  with_bean(() => {
-    write_file("notes.csv", noted_csv(375, "2025-01-01", ["door left open", `"`, `"`]))
-    expect run_command("notes.csv crops.json --sow 2026-01-09") == refused_for_quote(line: 375)
-
-    var text = "note,date,low,high,light,day_length\n"
-    for at, row in to_csv(mild_days(9, from: "2026-05-01")).lines()[1..] {
-      text += "{if at < 2 { `"` } else { "" }},{row}\n"
-    }
-
-    write_file("notes.csv", text)
-    expect run_command("notes.csv crops.json --weeks") == refused_for_quote(line: 2)
-  })
-}
-
-test "a quoted note may hold a date, or a line break" with scenarios {
-  var notes = List.filled<Str>(9, "")
-  notes[0] = `"sown, as on 2025-05-01"`
-  (notes[7], notes[8]) = ("\"vent stuck,\nmended at noon\"", `"a ""hard"" frost"`)
-  with_bean(() => {
-    write_file("notes.csv", noted_csv(9, "2026-05-01", notes))
-    expect run_command("notes.csv crops.json --weeks") == printed(bean_weeks)
-  })
-}
-
-// It has a stage of each name. In mild days the first is at its longest day, and the rest need
-// lamps.
-fn crop_with_stages(name: Str, stage_names: [Str]) -> Crop {
-  var stages = stage_names.map(stage => Stage { ..steady_stage(stage), min_light: 13 })
-  stages[0] = Stage { ..stages[0], min_light: 0, max_day_length: 12 }
-  Crop { name, stages }
-}
-
-test "a crop with two stages of one name is refused, whichever report or crop is asked for"
-    with scenarios {
-  // A Crop can't repeat a name, so that's done in its JSON.
-  crops = [crop_with_stages("Pea", ["growing"]), crop_with_stages("Leek", ["growing", "again"])]
-  with_files(mild_days(365, from: "2025-01-01"), [], () => {
-    write_file("crops.json", json.encode(crops).replace("again", "growing"))
-    for options in ["--on 05-01", "", "--weeks", "--calendar", "--sow 2025-05-01", "--crop pea"] {
-      expect run_command("days.csv crops.json {options}")
-        == refused(`crops.json: Leek has two stages named "growing"`)
-    }
-  })
-}
-
-test "no two of a crop's timers or pieces of lamp advice are printed under one name"
-    with scenarios {
-  // A report can't show some characters, so it replaces them or leaves them out.
-  names: List<Str> = ["a", "A", "a ", "a\t", "a\n", "a\u{fffd}", "a\u{200e}", "a (stage 2)"]
-  var stage_names = List<List<Str>>()
-  for at, name in names {
-    for other in names[..at] { stage_names.push(["sprouting", other, name]) }
-  }
-
-  stage_names.push(["sprouting"] + names)
-  with_files(mild_days(365), [], () => {
-    for stages in stage_names {
-      write_file("crops.json", json.encode([crop_with_stages("Pea", stages)]))
-      for (options, lines_per_stage) in [("--on 05-01", 2), ("--sow 2026-05-01", 1)] {
-        lines = run_command("days.csv crops.json {options}").stdout.lines()
-        labels = lines.filter(line => line.contains("lengthen days")).map(line => line.cut(':').0)
-        expect Set.of(labels).size == lines_per_stage * (stages.size - 1)
-      }
-    }
-  })
-}
-
-test "ignored columns may share a name, but a second low is refused by its name" with scenarios {
-  var flags = "date,low,flag,high,flag,light,day_length,note,Note\n"
-  var lows = "date,low,high,light,day_length,Low\n"
-  for day in 1..=9 {
-    low = if day < 9 { 10 } else { -5 }
-    flags += "2026-05-0{day},{low},ok,20,ok,12,12,dry,calm\n"
-    lows += "2026-05-0{day},{low},20,12,12,10\n"
-  }
-
-  with_bean(() => {
-    write_file("flags.csv", flags)
-    write_file("lows.csv", lows)
-    expect run_command("flags.csv crops.json --weeks") == printed(bean_weeks)
-    expect run_command("lows.csv crops.json")
-      == refused("lows.csv: line 1: two columns are named low")
-  })
-}
-
-test "a quote inside a note is ordinary text" with scenarios {
-  var notes = List.filled<Str>(9, "")
-  (notes[0], notes[7], notes[8]) = (`sowed "Roma"`, `5" of snow`, `now 7"`)
-  summary = """
-    Bean: suitable
-      sow  2026-05-01  harvest 2026-05-02
-      not  2026-05-08  growing: killing night
-    """
-  with_bean(() => {
-    write_file("tabs.csv", noted_csv(9, "2026-05-01", notes).replace(",", "\t"))
-    expect run_command("tabs.csv crops.json --weeks") == printed(bean_weeks)
-    notes[1] = `"aired, briefly"`
-    write_file("notes.csv", noted_csv(9, "2026-05-01", notes))
-    expect run_command("notes.csv crops.json") == printed(summary)
-  })
-}
-
-test "a Nordic spreadsheet is read, with its rows in any order" with scenarios {
-  rows = [
-    "\u{feff}Date;LOW;High;Light;Day_Length",
-    "2026-05-03;-0,5;20,5;11,2551;16,7",
-    "2026-05-01;4,125;15,375;9,5;16,5",
-    ";;;;",
-    "2026-05-04;5;15;12;16,8",
-    "2026-05-02;0,006;19,99;10;16,6",
-  ]
-  stages = [
-    Stage { ..steady_stage("sprouting"), degree_days: 19 },
-    Stage { ..steady_stage("leafing"), degree_days: 20, killing_cold: -1, min_light: 8 },
-  ]
-  expected = """
-    Grænkál: suitable
-
-    sprouting: within its limits
-      date         low   high  degree days  light  day length  lamp hours
-      2026-05-01  4.12  15.38        9.750   9.50       16.50           -
-      2026-05-02  0.01  19.99       19.750  10.00       16.60           -
-
-    leafing: within its limits
-      date          low   high  degree days  light  day length  lamp hours
-      2026-05-03  -0.50  20.50       10.000  11.26       16.70           -
-      2026-05-04   5.00  15.00       20.000  12.00       16.80           -
-    """
-  with_files([], [Crop { name: "Grænkál", stages }], () => {
-    write_file("days.csv", rows.join("\r\n") + "\r\n")
-    expect run_command("days.csv crops.json --sow 2026-05-01") == printed(expected)
-  })
-}
-
-test "bars may separate the cells" with scenarios {
-  var days = may_days(9)
-  days[8].high = 30
-  stage = Stage { ..steady_stage("leafing"), degree_days: 20, killing_heat: 30 }
-  expected = """
-    Grænkál: suitable
-      2026-05-01  suitable    harvest 2026-05-02
-      2026-05-08  unsuitable  leafing: killing heat (30 °C on 2026-05-09)
-    """
-  with_files([], [bean(), Crop { name: "Grænkál", stages: [stage] }], () => {
-    write_file("days.csv", to_csv(days).replace(",", "|"))
-    expect run_command("days.csv crops.json --crop GRÆNKÁL --weeks") == printed(expected)
-  })
-}
-
-test "a climate that can be read with two separators is refused" with scenarios {
-  text = "date;low;high;light;day_length;a,date,low,high,light,day_length,b\n"
-    + "2026-05-01;5;15;10;16;a,2026-05-01,-5,0,1,1,b\n"
-  with_bean(() => {
-    write_file("days.csv", text)
-    expect run_command("days.csv crops.json")
-      == refused("days.csv: the columns can be read with more than one separator")
-  })
-}
-
-test "a missing day is refused by the dates on either side of it" with scenarios {
-  days = may_days(5)
-  with_files(days[..2] + days[3..], [bean()], () => {
-    expect run_command("days.csv crops.json")
-      == refused("days.csv: days are missing between 2026-05-02 and 2026-05-04")
-  })
-}
-
-test "a misspelled limit is refused by its name" with scenarios {
-  with_salad(() => {
-    write_file("crops.json", json.encode([salad()]).replace("max_day_length", "max_daylength"))
-    outcome = run_command("days.csv crops.json")
-    expect outcome.exit_code == 2 and outcome.stdout == ""
-    expect outcome.stderr.contains("max_daylength")
-  })
-}
-
-test "stages whose names would be printed alike are numbered" with scenarios {
-  days = steady_days(6, from: "2026-10-01").map(day => Day { ..day, light: 6, day_length: 10 })
-  stages = [
-    Stage { ..steady_stage("leafing\t"), min_light: 7 },
-    Stage { ..steady_stage("leafing\n"), min_light: 8 },
-  ]
-  expected = """
-    Pea: marginal
-      2026-10-01  marginal  harvest 2026-10-06
-                            leafing\u{fffd} (stage 1): too little light (6 of 7 mol/m² a day); lengthen days to 11.5 h with 4.5 lamp hours
-                            leafing\u{fffd} (stage 2): too little light (6 of 8 mol/m² a day); lengthen days to 13 h with 9 lamp hours
-    """
-  with_files(days, [Crop { name: "Pea", stages }], () => {
-    expect run_command("days.csv crops.json --weeks") == printed(expected)
-  })
-}
-
-// One dim leap year, with a frost on March 1.
-fn with_dim_leap_year(scene: fn()) {
-  var days = steady_days(366, from: "2024-01-01")
-  for edit day in days { (day.light, day.day_length) = (5.2, 10) }
-  (days[60].low, days[60].high) = (-1, 21)
-  stage = steady_stage("leafing")
-  crops = [
-    Crop { name: "Spinach", stages: [Stage { ..stage, min_light: 8, max_day_length: 14.1 }] },
-    Crop { name: "Leek", stages: [Stage { ..stage, degree_days: 700, max_days: 90 }] },
-  ]
-  with_files(days, crops, scene)
 }
 
 test "spare time beyond a stage's maximum goes in daylight, unrounded" with scenarios {
