@@ -170,7 +170,7 @@ test "a name can't forge a line of a report, or send the terminal a command" {
   expect not text.contains("\n  sow") and not text.contains("\u{1b}")
 }
 
-test "nor can it in a calendar, or in a timer's line" {
+test "a name can't forge a line of a calendar or a timer, or send a command from one" {
   name = "x\n  forged\u{1b}[2J"
   var days = mild_days(365).map(day => Day { ..day, light: 9 })
   days[100].low = -1

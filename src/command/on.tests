@@ -163,7 +163,7 @@ test "--spare 0 is the same as leaving it out" with scenarios {
   })
 }
 
-test "--spare works with --lamp" with scenarios {
+test "--spare adds to the timer that's found for the given --lamp" with scenarios {
   expected = """
     Lettuce on Oct 4: passes in 2 of 3 years
       2024-10-04  marginal    harvest 2024-10-09

@@ -48,7 +48,7 @@ test "one year in a hundred is enough to need lamps, or to be a risk" {
   expect weigh_years(years, odds: 100).kind == :avoid(frost)
 }
 
-test "the share that passes isn't rounded" {
+test "the share of a date's trials that pass isn't rounded" {
   expect weigh_years([:fine, :fine, :frost], odds: 66).kind == :risk(frost)
   expect weigh_years([:fine, :fine, :frost], odds: 67).kind == :avoid(frost)
   expect weigh_years([:frost], odds: 1).kind == :avoid(frost)

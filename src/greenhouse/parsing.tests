@@ -130,7 +130,7 @@ test "a ditto mark in the header is named even if it takes in some of our column
     .starts_with("line 1: a quoted cell holds")
 }
 
-test "of two faults, a stray quote doesn't hide the earlier one" {
+test "if no column is repeated, a stray quote doesn't hide an earlier bad reading" {
   expect climate_error("2026-01-01,-999,20,12,12\n\"").starts_with("line 2: low must be")
 }
 

@@ -22,7 +22,7 @@ test "a timer has the longest day that's advised, and runs in years that needed 
     == Timer { day_length: 14, in_daylight: 0, total_hours: [10, 10, 15, 0] }
 }
 
-test "it has the most hours in daylight too, whichever year needs them" {
+test "a timer has the most hours in daylight that are advised, whichever year needs them" {
   expect timer_for([(5.5, 12), (4.6, 12), (12, 8)])
     == Timer { day_length: 16, in_daylight: 2, total_hours: [30, 30, 50] }
 }
@@ -39,17 +39,17 @@ test "spare time lengthens the days, and is counted in every passing trial" {
     == Timer { day_length: 14.5, in_daylight: 0, total_hours: [12.5, 12.5, 1.25, 0] }
 }
 
-test "it goes on the hours in daylight if there are any, as far as each day has daylight" {
+test "spare time goes on a timer's hours in daylight if it has any, as far as a day has them" {
   expect timer_for([(4.6, 12), (12, 3)], spare: 1.5)
     == Timer { day_length: 16, in_daylight: 3.5, total_hours: [37.5, 80] }
 }
 
-test "it gives no timer to a stage that has none" {
+test "spare time gives no timer to a stage that has none" {
   expect timer_for([(12, 12)], spare: 6) is none
   expect timer_for([(4.6, 12)], frost: 9, spare: 6) is none
 }
 
-test "it stops at the stage's longest day, and the rest goes in daylight" {
+test "spare time stops at the stage's longest day, and the rest goes in daylight" {
   expect timer_for([(8.2, 12)], spare: 2)
     == Timer { day_length: 16, in_daylight: 0, total_hours: [20] }
   expect timer_for([(8.2, 12)], spare: 2.25)
@@ -59,7 +59,7 @@ test "it stops at the stage's longest day, and the rest goes in daylight" {
   expect add_spare(Stage { ..leafing(), max_day_length: 14.1 }, 14, 0, 0.5) == (14.1, 0.4)
 }
 
-test "neither figure passes 24 hours" {
+test "spare time takes neither a day length nor the hours in daylight past 24" {
   stage = Stage { ..leafing(), max_day_length: 24 }
   expect add_spare(stage, 23, 0, 6) == (24, 5)
   expect add_spare(stage, 24, each(18, 18.25, 24), 6) == (24, 24)

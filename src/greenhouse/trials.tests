@@ -26,7 +26,7 @@ test "a date is read only as MM-DD, and only if every year has it" {
   expect MonthDay.parse(each("02-29", "04-31", "13-01", "00-10", "10-00")) is none
 }
 
-test "no other spelling of a date is read" {
+test "no spelling of a date but MM-DD is read" {
   expect MonthDay.parse(each("", "10-8", "1-08", "+1-08", "10/08", "1008", "Oct 8")) is none
   expect MonthDay.parse(each(" 10-08", "10-08 ", "2026-10-08", "10-08T00:00:00Z")) is none
 }
