@@ -7,13 +7,13 @@ import ./greenhouse/calendars { Calendar, Line }
 import ./greenhouse/climate { Climate }
 import ./greenhouse/crops { Crop, Stage }
 import ./greenhouse/growth { daily_warmth }
-import ./greenhouse/lamps { Lamp, hours_in_daylight, lamp_hours }
+import ./greenhouse/lamps { Lamp, LampSetting }
 import ./greenhouse/limits { Shortage, ShortageKind }
 import ./greenhouse/outlooks { Kind }
 import ./greenhouse/sowings { Cause, Outcome, Sowing, StageRun, Verdict }
 import ./greenhouse/timers { Spare, set_timer }
 import ./greenhouse/trials { MonthDay, month_day }
-import ./greenhouse/units { DayLength, DegreeDays, Hours }
+import ./greenhouse/units { DegreeDays, Hours }
 
 // Names that differ only in characters that can't be shown would be printed alike. If a crop has
 // such stages, this adds each stage's number to its name.
@@ -111,8 +111,7 @@ pub fn yearly(
   var timers = List<List<Text>>()
   for at, stage in crop.stages {
     timer = set_timer(climate, crop, trials, at, spare) else continue
-    setting = advice(timer.day_length, timer.in_daylight, timer.total_hours)
-    timers.push(["Timer for {stage.name}: {setting}"])
+    timers.push(["Timer for {stage.name}: {advice(timer.setting, timer.total_hours)}"])
   }
 
   heading("{crop.name} on {name_date(date)}", "passes in {years(passes, trials.size)}")
@@ -158,12 +157,11 @@ fn stage_table(climate: Climate, stage: Stage, run: StageRun) -> Text {
   var rows: List<List<Text>> = [
     ["date", "low", "high", "degree days", "light", "day length", "lamp hours"],
   ]
-  in_daylight = run.lighting()?.in_daylight else 0
-  if in_daylight > 0 { rows[0].push("in daylight") }
+  lit = run.lighting()?.setting
+  if lit is some(setting) and setting.in_daylight > 0 { rows[0].push("in daylight") }
   var warmth: DegreeDays = 0
   for day in climate.days(run.start, run.end) {
     warmth += daily_warmth(stage, day)
-    lamp = run.lighting().map(lighting => "{lamp_hours(day, lighting.day_length)}") else "-"
     var row: List<Text> = [
       "{day.date}",
       "{day.low}",
@@ -171,9 +169,12 @@ fn stage_table(climate: Climate, stage: Stage, run: StageRun) -> Text {
       "{warmth}",
       "{day.light}",
       "{day.day_length}",
-      lamp,
+      lit.map(setting => "{setting.hours_outside_daylight(day)}") else "-",
     ]
-    if in_daylight > 0 { row.push("{hours_in_daylight(day, in_daylight)}") }
+    if lit is some(setting) and setting.in_daylight > 0 {
+      row.push("{setting.hours_in_daylight(day)}")
+    }
+
     rows.push(row)
   }
 
@@ -193,18 +194,18 @@ pub fn assumptions(climate: Climate, lamp: Lamp) -> Text {
 fn describe(climate: Climate, stage: Stage, outcome: Outcome) -> Text {
   match outcome {
     :met => "{stage.name}: within its limits"
-    :needs_lamps(shortage, lighting) => "{explain(climate, stage, shortage)}; "
-      + advice(lighting.day_length, lighting.in_daylight, [lighting.total_hours])
+    :needs_lamps(shortage, lighting) =>
+      "{explain(climate, stage, shortage)}; " + advice(lighting.setting, [lighting.total_hours])
     :ruled_out(shortage) if shortage is :too_little_light(_) => explain(climate, stage, shortage)
       + "; the lamp can't make it up in {number(stage.max_day_length)} h a day"
     :ruled_out(shortage) => explain(climate, stage, shortage)
   }
 }
 
-fn advice(day_length: DayLength, in_daylight: DayLength, total_hours: [Hours]) -> Text {
-  var text = "lengthen days to {number(day_length)} h"
-  if in_daylight > 0 {
-    text += ", and add {number(in_daylight)} h a day in daylight,"
+fn advice(setting: LampSetting, total_hours: [Hours]) -> Text {
+  var text = "lengthen days to {number(setting.day_length)} h"
+  if setting.in_daylight > 0 {
+    text += ", and add {number(setting.in_daylight)} h a day in daylight,"
   }
 
   "{text} {with_lamp_hours(total_hours)}"

@@ -6,6 +6,7 @@ import ./assessments { assess }
 import ./calendars { plan_year }
 import ./climate { Climate, Day }
 import ./crops { Crop, Stage }
+import ./lamps { Lighting }
 import ./outlooks { Kind }
 import ./samples { random_crop, random_records, random_years }
 import ./sowings { Cause, Outcome, Verdict }
@@ -113,8 +114,8 @@ fn model_windows(records: [Day], crop: Crop, lamp: Int) -> (List<(Int, Int, Verd
 fn describe(outcome: Outcome) -> Text {
   match outcome {
     :met => "met"
-    :needs_lamps(_, lighting) =>
-      "lamps {lighting.day_length.units} {lighting.in_daylight.units} {lighting.total_hours.units}"
+    :needs_lamps(_, Lighting { setting, total_hours }) =>
+      "lamps {setting.day_length.units} {setting.in_daylight.units} {total_hours.units}"
     :ruled_out(:killing_night(_)) => "frost"
     :ruled_out(:killing_heat(_)) => "heat"
     :ruled_out(:too_little_warmth(_)) => "cool"

@@ -2,7 +2,7 @@
 import ./climate { Climate, Day }
 import ./crops { Crop, Name, Stage }
 import ./growth
-import ./lamps { Lamp, Lighting, lamp_hours }
+import ./lamps { Lamp, Lighting }
 import ./limits {
   Shortage, ShortageKind, has_enough_daylight, is_foremost, meets_hard_limits, suffers,
 }
@@ -60,7 +60,7 @@ pub fn Sowing.cause(self, crop: Crop) -> Cause? {
   none
 }
 
-// The lamp hours of all the stages together.
+// The lamp hours of all the stages together, in daylight and outside it.
 pub fn Sowing.lamp_hours(self) -> Hours {
   claim result.units == @runs.sum(run => if run.outcome is :needs_lamps(_, lighting) {
     lighting.total_hours.units
@@ -82,16 +82,15 @@ pub spec fn is_justified(outcome: Outcome, stage: Stage, days: [Day], lamp: Lamp
     :needs_lamps(shortage, lighting) => meets_hard_limits(stage, days)
       and suffers(stage, days, shortage)
       and is_foremost(stage, days, shortage)
-      and lamps.is_enough(stage, days, lamp, lighting.day_length, lighting.in_daylight)
-      and lighting.day_length <= stage.max_day_length
-      and lighting.total_hours.units
-        == lamps.hours_of(days, lighting.day_length, lighting.in_daylight)
-      and lamps.is_shortest(stage, days, lamp, lighting)
+      and lamps.is_enough(stage, days, lamp, lighting.setting)
+      and lighting.setting.day_length <= stage.max_day_length
+      and lighting.total_hours.units == lamps.hours_of(days, lighting.setting)
+      and lamps.is_shortest(stage, days, lamp, lighting.setting)
     :ruled_out(shortage) => suffers(stage, days, shortage)
       and is_foremost(stage, days, shortage)
       and is_beyond_the_lamp(shortage, stage, days, lamp)
       and not (meets_hard_limits(stage, days)
-        and lamps.is_enough(stage, days, lamp, stage.max_day_length, 24))
+        and lamps.is_enough(stage, days, lamp, lamps.fullest_setting(stage)))
   }
 }
 
@@ -99,8 +98,10 @@ pub spec fn is_justified(outcome: Outcome, stage: Stage, days: [Day], lamp: Lamp
 pub spec fn is_beyond_the_lamp(shortage: Shortage, stage: Stage, days: [Day], lamp: Lamp) -> Bool {
   match shortage {
     :days_too_short(_) => false
-    :too_little_light(_) =>
-      not lamps.is_bright_enough(stage, days, lamp, lamps.hours_of(days, stage.max_day_length, 24))
+    :too_little_light(_) => {
+      most_hours = lamps.hours_of(days, lamps.fullest_setting(stage))
+      not lamps.is_bright_enough(stage, days, lamp, most_hours)
+    }
     :killing_night(_)
       | :killing_heat(_)
       | :too_little_warmth(_)
@@ -137,8 +138,8 @@ pub spec fn is_harmless(run: StageRun, climate: Climate, stage: Stage) -> Bool {
     and (every number in run.start..run.end { climate.day(number).low > stage.killing_cold })
     and (every number in run.start..run.end {
       if run.outcome is :needs_lamps(_, lighting) {
-        climate.day(number).day_length + lamp_hours(climate.day(number), lighting.day_length)
-          <= stage.max_day_length
+        day = climate.day(number)
+        day.day_length + lighting.setting.hours_outside_daylight(day) <= stage.max_day_length
       }
     })
 }
@@ -155,10 +156,10 @@ fn run_stage(climate: Climate, stage: Stage, lamp: Lamp, start: Size) -> StageRu
 }
 
 // The hours that the lamp runs on each of a stage's days, added up.
-pub spec fn timer_hours(run: StageRun, climate: Climate) -> Int {
+pub spec fn lamp_hours_of(run: StageRun, climate: Climate) -> Int {
   :needs_lamps(_, lighting) = run.outcome else return 0
   if not (run.start <= run.end <= climate.horizon()) { return 0 }
-  lamps.hours_of(climate.days(run.start, run.end), lighting.day_length, lighting.in_daylight)
+  lamps.hours_of(climate.days(run.start, run.end), lighting.setting)
 }
 
 // Sows the crop on the recorded day with this number.
@@ -183,7 +184,7 @@ pub fn sow(climate: Climate, crop: Crop, lamp: Lamp, start: Size) -> Sowing {
   }
 
   // Its lamp hours are those of every day of every stage.
-  claim result.lamp_hours().units == result.runs.sum(run => timer_hours(run, climate))
+  claim result.lamp_hours().units == result.runs.sum(run => lamp_hours_of(run, climate))
 
   var runs = List<StageRun>(), next = start
   for stage in crop.stages {
@@ -230,8 +231,7 @@ pub proof fn every_growing_day_is_safe(
     if run.start <= number < run.end {
       day = climate.day(number)
       stage = crop.stages[at]
-      lit = day.day_length
-        + (if run.lighting() is some(lighting) { lamp_hours(day, lighting.day_length) } else { 0 })
+      lit = day.day_length + (run.lighting()?.setting.hours_outside_daylight(day) else 0)
       day.low > stage.killing_cold and stage.min_day_length <= lit <= stage.max_day_length
     }
   }

@@ -1,3 +1,4 @@
+import ./lamps { LampSetting }
 import ./samples { kale, leafing, mild_days, salad }
 
 // Sown on day 2, the salad sprouts on days 2 to 4, and leafs on days 5 to 9.
@@ -24,8 +25,10 @@ test "one stage's spare light doesn't help the next" {
 
   sowing = sow_salad(days)
   expect sowing.verdict() == :marginal
-  expect sowing.runs[1].outcome
-    == :needs_lamps(:too_little_light(8.2), Lighting { day_length: 14, total_hours: 10 })
+  expect sowing.runs[1].outcome == :needs_lamps(:too_little_light(8.2), Lighting {
+    setting: LampSetting { day_length: 14 },
+    total_hours: 10,
+  })
 }
 
 test "a sowing's lamp hours are those of all its stages, lit or not" {

@@ -1,18 +1,18 @@
 // Finds the one setting of the lamp's timer that gets a stage through every year that can pass.
 import ./climate { Climate, Day }
 import ./crops { Crop, Stage }
-import ./lamps { Lamp, hours_in_daylight, hours_of, is_enough, lamp_hours, timer_step }
+import ./lamps { Lamp, LampSetting, hours_of, is_enough, quarter_hour }
 import ./limits { has_enough_daylight, meets_hard_limits }
 import ./sowings { Outcome, Sowing, StageRun, is_justified, is_sound }
 import ./trials { MonthDay, sow_yearly }
-import ./units { DayLength, Hours }
+import ./units { Hours }
 
-// It's set as a Lighting is. `total_hours` has what it would run in each passing trial, in order.
-pub data Timer { day_length: DayLength, in_daylight: DayLength, total_hours: List<Hours> }
+// `total_hours` has what the setting would run in each passing trial, in order.
+pub data Timer { setting: LampSetting, total_hours: List<Hours> }
 
 // Hours a day to add to a timer, in case next year is duller than any that's recorded.
 pub type Spare = Hours
-  where 0 <= it <= 6 and it.units % timer_step.units == 0,
+  where 0 <= it <= 6 and it.units % quarter_hour.units == 0,
     "must be a whole number of quarter hours from 0 to 6"
 
 // Takes a crop, its trials on one date, and a stage's place in it. Returns none if no passing trial
@@ -33,51 +33,54 @@ pub fn set_timer(
   claim (result is none) == every run in runs { run.lighting() is none }
   claim if result is some(timer) {
     every run in runs {
-      if run.lighting() is some(advised) {
-        advised.day_length <= timer.day_length and advised.in_daylight <= timer.in_daylight
-      }
+      if run.lighting() is some(advised) { is_at_least(timer.setting, advised.setting) }
     }
   }
 
   claim if spare == 0 and result is some(timer) {
-    (any run in runs { run.lighting()?.day_length == timer.day_length })
-      and (any run in runs { run.lighting()?.in_daylight == timer.in_daylight })
+    (any run in runs {
+      run.lighting()?.setting.day_length == timer.setting.day_length
+    })
+      and (any run in runs {
+        run.lighting()?.setting.in_daylight == timer.setting.in_daylight
+      })
   }
 
   // Its hours are counted in every passing trial, even one that needed no lamps.
   claim if result is some(timer) {
     timer.total_hours.size == runs.size and every at, run in runs {
-      timer.total_hours[at].units
-        == hours_of(climate.days(run.start, run.end), timer.day_length, timer.in_daylight)
+      timer.total_hours[at].units == hours_of(climate.days(run.start, run.end), timer.setting)
     }
   }
 
   passing = trials.filter(trial => trial.verdict() != :unsuitable).map(trial => trial.runs[stage])
-  advice = passing.filter_map(run => run.lighting())
-  longest_day = try advice.map(lighting => lighting.day_length).max()
-  most_in_daylight = try advice.map(lighting => lighting.in_daylight).max()
-  (day_length, in_daylight) = add_spare(crop.stages[stage], longest_day, most_in_daylight, spare)
-  total_hours = passing.map(run => {
-    lamps.total_hours(climate.days(run.start, run.end), day_length, in_daylight)
-  })
+  advised = passing.filter_map(run => run.lighting()?.setting)
+  greatest = LampSetting {
+    day_length: try advised.map(each => each.day_length).max(),
+    in_daylight: try advised.map(each => each.in_daylight).max(),
+  }
 
-  Timer { day_length, in_daylight, total_hours }
+  setting = add_spare(crop.stages[stage], greatest, spare)
+  total_hours = passing.map(run => setting.total_hours(climate.days(run.start, run.end)))
+  Timer { setting, total_hours }
 }
 
-// Returns the longer setting's day length and hours in daylight. The days never pass the stage's
-// maximum, so time that doesn't fit there goes in daylight.
-fn add_spare(
-  stage: Stage,
-  day_length: DayLength,
-  in_daylight: DayLength,
-  spare: Spare,
-) -> (DayLength, DayLength) {
-  require day_length <= stage.max_day_length
+// The days never pass the stage's maximum, so time that doesn't fit there goes in daylight.
+fn add_spare(stage: Stage, setting: LampSetting, spare: Spare) -> LampSetting {
+  require setting.day_length <= stage.max_day_length
 
-  by_night: Hours = if in_daylight > 0 { 0 } else { min(spare, stage.max_day_length - day_length) }
+  room = stage.max_day_length - setting.day_length
+  by_night: Hours = if setting.in_daylight > 0 { 0 } else { min(spare, room) }
+  LampSetting {
+    day_length: setting.day_length + by_night,
 
-  // No day has more than 24 hours of daylight, so a larger figure would light nothing more.
-  (day_length + by_night, min(in_daylight + spare - by_night, 24))
+    // No day has more than 24 hours of daylight, so a larger figure would light nothing more.
+    in_daylight: min(setting.in_daylight + spare - by_night, 24),
+  }
+}
+
+pub spec fn is_at_least(setting: LampSetting, other: LampSetting) -> Bool {
+  setting.day_length >= other.day_length and setting.in_daylight >= other.in_daylight
 }
 
 // How this stage went in each of the trials that pass.
@@ -107,9 +110,9 @@ pub proof fn a_timer_suits_every_passing_trial(
   spec days = climate.days(trial.runs[at].start, trial.runs[at].end)
 
   claim meets_hard_limits(stage, days)
-  claim if timer is some(setting) {
-    is_enough(stage, days, lamp, setting.day_length, setting.in_daylight) and every day in days {
-      day.day_length + lamp_hours(day, setting.day_length) <= stage.max_day_length
+  claim if timer?.setting is some(setting) {
+    is_enough(stage, days, lamp, setting) and every day in days {
+      day.day_length + setting.hours_outside_daylight(day) <= stage.max_day_length
     }
   } else {
     has_enough_daylight(stage, days)
@@ -125,7 +128,7 @@ pub proof fn a_timer_suits_every_passing_trial(
   }
 
   prove every other in runs { is_sound(other, climate, stage, lamp) }
-  if timer is some(setting) {
+  if timer?.setting is some(setting) {
     a_longer_setting_is_enough(run.outcome, stage, days, lamp, setting)
   }
 }
@@ -147,7 +150,7 @@ pub proof fn spare_time_is_added(
   spec with_spare = set_timer(climate, crop, trials, at, spare)
 
   claim (with_spare is none) == (without_spare is none)
-  claim if without_spare is some(plain) and with_spare is some(longer) {
+  claim if without_spare?.setting is some(plain) and with_spare?.setting is some(longer) {
     added = longer.day_length + longer.in_daylight - plain.day_length - plain.in_daylight
     (added == spare or (added < spare and longer.in_daylight == 24))
       and if plain.in_daylight > 0 {
@@ -170,10 +173,10 @@ pub proof fn spare_time_never_takes_light_away(
   require set_timer(climate, crop, trials, at, 0) returns _
   require set_timer(climate, crop, trials, at, spare) returns _
 
-  claim if set_timer(climate, crop, trials, at, 0) is some(plain) {
-    set_timer(climate, crop, trials, at, spare) is some(longer)
-      and lamp_hours(day, longer.day_length) >= lamp_hours(day, plain.day_length)
-      and hours_in_daylight(day, longer.in_daylight) >= hours_in_daylight(day, plain.in_daylight)
+  claim if set_timer(climate, crop, trials, at, 0)?.setting is some(plain) {
+    set_timer(climate, crop, trials, at, spare)?.setting is some(longer)
+      and longer.hours_outside_daylight(day) >= plain.hours_outside_daylight(day)
+      and longer.hours_in_daylight(day) >= plain.hours_in_daylight(day)
   }
 }
 
@@ -183,12 +186,10 @@ proof fn a_longer_setting_is_enough(
   stage: Stage,
   days: [Day],
   lamp: Lamp,
-  timer: Timer,
+  setting: LampSetting,
 ) {
   require is_justified(outcome, stage, days, lamp) and outcome is not :ruled_out(_)
-  require if outcome is :needs_lamps(_, advised) {
-    advised.day_length <= timer.day_length and advised.in_daylight <= timer.in_daylight
-  }
+  require if outcome is :needs_lamps(_, advised) { is_at_least(setting, advised.setting) }
 
-  claim is_enough(stage, days, lamp, timer.day_length, timer.in_daylight)
+  claim is_enough(stage, days, lamp, setting)
 }
