@@ -1,6 +1,6 @@
-// These tests do what a report says, on random greenhouses, and check that it works. They read the
-// printed words, and work out the lamp's light for themselves. Keep it that way: if they used the
-// library's code for lamps and timers, they would share its mistakes.
+// These tests do what a report says, on random greenhouses, and check that it works. The library
+// only makes the reports. The checks read the printed words and work out the lamp's light for
+// themselves, since with the library's code for that they would share its mistakes.
 import random { Rng }
 import time
 import server/scenarios { run_command }
@@ -11,7 +11,7 @@ import ./greenhouse/crops { Crop, Stage }
 import ./greenhouse/lamps { Lamp }
 import ./greenhouse/samples { date, random_crop, random_records, random_years }
 import ./greenhouse/sowings
-import ./greenhouse/timers { Spare }
+import ./greenhouse/timers { Spare, set_timers }
 import ./greenhouse/trials { month_day }
 import ./greenhouse/units { Hours }
 import ./main { with_files, write_files }
@@ -223,7 +223,7 @@ fn follow_timers(seed: u32, spare: Spare = 0) -> Int {
   for _ in 0..20 {
     on = month_day(rng.below(365))
     sown = trials.sow_yearly(climate, crop, lamp, on)
-    lines = yearly(climate, crop, on, sown, spare).lines()
+    lines = yearly(climate, crop, on, sown, set_timers(climate, crop, sown, spare)).lines()
     passing = sown.filter(trial => trial.verdict() != :unsuitable)
     expect figure_after(lines[0], "passes in ") == 100 * passing.size
     for at, stage in crop.stages {
@@ -270,8 +270,9 @@ fn compare_spare_timers(seed: u32) -> Set<Text> {
   for _ in 0..20 {
     (on, spare) = (month_day(rng.below(365)), 25 * rng.below(25))
     sown = trials.sow_yearly(climate, crop, lamp, on)
-    plain = yearly(climate, crop, on, sown).lines()
-    longer = yearly(climate, crop, on, sown, Hours.units(spare)).lines()
+    plain = yearly(climate, crop, on, sown, set_timers(climate, crop, sown)).lines()
+    spare_timers = set_timers(climate, crop, sown, Hours.units(spare))
+    longer = yearly(climate, crop, on, sown, spare_timers).lines()
     expect longer.size == plain.size
     for at, line in plain {
       if spare == 0 or not line.starts_with("  Timer for") {

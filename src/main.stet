@@ -12,7 +12,7 @@ import ./greenhouse/lamps { Lamp }
 import ./greenhouse/outlooks { Odds, default_odds }
 import ./greenhouse/parsing
 import ./greenhouse/sowings { sow }
-import ./greenhouse/timers { Spare }
+import ./greenhouse/timers { Spare, set_timers }
 import ./greenhouse/trials { LessThanAYear, MonthDay, sow_yearly }
 import ./report
 
@@ -78,7 +78,8 @@ fn report_on(climate: Climate, crop: Crop, options: Options) -> Text {
     }
 
     trials = sow_yearly(climate, crop, options.lamp, date)
-    return report.yearly(climate, crop, date, trials, options.spare else 0)
+    timers = set_timers(climate, crop, trials, options.spare else 0)
+    return report.yearly(climate, crop, date, trials, timers)
   }
 
   if options.weeks {

@@ -11,7 +11,7 @@ import ./greenhouse/lamps { Lamp, LampSetting }
 import ./greenhouse/limits { Shortage, ShortageKind }
 import ./greenhouse/outlooks { Kind }
 import ./greenhouse/sowings { Cause, Outcome, Sowing, StageRun, Verdict }
-import ./greenhouse/timers { Spare, set_timer }
+import ./greenhouse/timers { Timer }
 import ./greenhouse/trials { MonthDay, month_day }
 import ./greenhouse/units { DegreeDays, Hours }
 
@@ -99,24 +99,24 @@ fn line_details(climate: Climate, calendar: Calendar, line: Line) -> Text {
   details
 }
 
-// One date's trial in every year, and a timer for each stage that needs lamps.
+// One date's trial in every year, and the timer of each stage that has one.
 pub fn yearly(
   climate: Climate,
   crop: Crop,
   date: MonthDay,
   trials: [Sowing],
-  spare: Spare = 0,
+  timers: [Timer?],
 ) -> Text {
   passes = trials.count(trial => trial.verdict() != :unsuitable)
-  var timers = List<List<Text>>()
+  var timer_rows = List<List<Text>>()
   for at, stage in crop.stages {
-    timer = set_timer(climate, crop, trials, at, spare) else continue
-    timers.push(["Timer for {stage.name}: {advice(timer.setting, timer.total_hours)}"])
+    timer = timers[at] else continue
+    timer_rows.push(["Timer for {stage.name}: {advice(timer.setting, timer.total_hours)}"])
   }
 
   heading("{crop.name} on {name_date(date)}", "passes in {years(passes, trials.size)}")
     + sowing_table(climate, crop, trials)
-    + indented_table(timers)
+    + indented_table(timer_rows)
 }
 
 fn sowing_table(climate: Climate, crop: Crop, sowings: [Sowing]) -> Text {

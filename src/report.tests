@@ -177,8 +177,9 @@ test "a name can't forge a line of a calendar or a timer, or send a command from
   climate = Climate.new(days)
   crop = Crop { name, stages: [Stage { ..leafing(), name }] }
   on = month_day(0)
+  sown = trials.sow_yearly(climate, crop, 200, on)
   text = sowing_calendar(climate, crop, calendars.plan_year(climate, crop, 200))
-    + yearly(climate, crop, on, trials.sow_yearly(climate, crop, 200, on))
+    + yearly(climate, crop, on, sown, timers.set_timers(climate, crop, sown))
   expect text.contains("Timer for x") and text.contains("killing night")
   expect not text.contains("\n  forged") and not text.contains("\u{1b}")
 }

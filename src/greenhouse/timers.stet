@@ -15,6 +15,19 @@ pub type Spare = Hours
   where 0 <= it <= 6 and it.units % quarter_hour.units == 0,
     "must be a whole number of quarter hours from 0 to 6"
 
+// Takes a crop and its trials on one date, and returns each stage's timer, if it has one.
+pub fn set_timers(
+  climate: Climate,
+  crop: Crop,
+  trials: [Sowing],
+  spare: Spare = 0,
+) -> List<Timer?> {
+  claim result.size == crop.stages.size
+  claim every at, timer in result { timer == set_timer(climate, crop, trials, at, spare) }
+
+  List.filled_by(crop.stages.size, at => set_timer(climate, crop, trials, at, spare))
+}
+
 // Takes a crop, its trials on one date, and a stage's place in it. Returns none if no passing trial
 // needs lamps in that stage.
 pub fn set_timer(
