@@ -91,7 +91,7 @@ fn report_on(climate: Climate, crop: Crop, options: Options) -> Text {
 
 fn run(options: Options) -> Text {
   climate = load(options.climate, parsing.parse_climate)
-  crops = chosen_crops(options).map(crop => report.tell_stages_apart(crop))
+  crops = chosen_crops(options)
   sections = crops.map(crop => report_on(climate, crop, options)) catch LessThanAYear(_) {
     fail BadInput { message: "{options.climate.text()}: this report needs a year of records" }
   }

@@ -14,18 +14,7 @@ import ./greenhouse/sowings { Cause, Outcome, Sowing, StageRun, Verdict }
 import ./greenhouse/timers { Timer }
 import ./greenhouse/trials { MonthDay, month_day }
 import ./greenhouse/units { DegreeDays, Hours }
-
-// Names that differ only in characters that can't be shown would be printed alike. If a crop has
-// such stages, this adds each stage's number to its name.
-pub fn tell_stages_apart(take crop: Crop) -> Crop {
-  in_headings = Set.of(crop.stages.map(stage => printf.replace_control_chars(stage.name)))
-  in_tables = Set.of(crop.stages.map(stage => indented_table([[stage.name]])))
-  if min(in_headings.size, in_tables.size) == crop.stages.size { return crop }
-
-  var stages = copy crop.stages
-  for at, edit stage in stages { stage.name = "{stage.name} (stage {at + 1})" }
-  Crop { name: crop.name, stages }
-}
+import ./stage_names { StageNames }
 
 // A crop's verdict, its sowing windows, and what rules out the other dates.
 pub fn summary(climate: Climate, crop: Crop, assessment: Assessment) -> Text {
@@ -37,9 +26,10 @@ pub fn summary(climate: Climate, crop: Crop, assessment: Assessment) -> Text {
   var groups = assessment.weeks.chunks_by(sowing => sowing.cause(crop))
   for setbacks in assessment.setbacks { groups.append(setbacks.chunks(1).list()) }
   groups.sort_by(group => group[0].start)
+  names = StageNames(crop)
   ruled_out = groups.filter_map(group => {
     cause = try group[0].cause(crop)
-    row: List<Text> = ["not", sowing_dates(climate, group), name_cause(climate, cause)]
+    row: List<Text> = ["not", sowing_dates(climate, group), name_cause(climate, names, cause)]
     row
   })
 
@@ -56,20 +46,22 @@ fn window_row(climate: Climate, weeks: [Sowing], verdict: Verdict) -> List<Text>
   ["sow", sowing_dates(climate, weeks), details]
 }
 
-fn name_cause(climate: Climate, cause: Cause) -> Text {
-  "{cause.stage}: {label(climate, cause.shortage)}"
+fn name_cause(climate: Climate, names: StageNames, cause: Cause) -> Text {
+  "{names.printed(cause.stage)}: {label(climate, cause.shortage)}"
 }
 
 // Every weekly sowing, with the figures behind its verdict.
 pub fn weekly(climate: Climate, crop: Crop, weeks: [Sowing]) -> Text {
-  crop_heading(climate, crop, best_verdict(weeks)) + sowing_table(climate, crop, weeks)
+  crop_heading(climate, crop, best_verdict(weeks))
+    + sowing_table(climate, crop, StageNames(crop), weeks)
 }
 
 // When to sow in any year, and how often that has worked.
 pub fn sowing_calendar(climate: Climate, crop: Crop, calendar: Calendar) -> Text {
+  names = StageNames(crop)
   rows = calendar.lines().sorted_by(line => group(line.kind).0).map(line => {
     dates = span([name_date(month_day(line.first)), name_date(month_day(line.last))])
-    row: List<Text> = [group(line.kind).1, dates, line_details(climate, calendar, line)]
+    row: List<Text> = [group(line.kind).1, dates, line_details(climate, names, calendar, line)]
     row
   })
 
@@ -85,8 +77,8 @@ fn group(kind: Kind) -> (Int, Text) {
   }
 }
 
-fn line_details(climate: Climate, calendar: Calendar, line: Line) -> Text {
-  if line.kind is :avoid(cause) { return name_cause(climate, cause) }
+fn line_details(climate: Climate, names: StageNames, calendar: Calendar, line: Line) -> Text {
+  if line.kind is :avoid(cause) { return name_cause(climate, names, cause) }
   worst = calendar.outlooks[calendar.worst_date(line)]
   harvests = calendar.harvests(line)
   days = harvests.map(harvest => harvest.day).sorted()
@@ -95,7 +87,7 @@ fn line_details(climate: Climate, calendar: Calendar, line: Line) -> Text {
   var details = years(worst.harvests.size, worst.years)
   details += ", harvest on day {span(days.map(day => "{day}"))}"
   if hours.any(total => total > 0) { details += ", {with_lamp_hours(hours)}" }
-  if line.kind is :risk(cause) { details += "; {name_cause(climate, cause)}" }
+  if line.kind is :risk(cause) { details += "; {name_cause(climate, names, cause)}" }
   details
 }
 
@@ -108,18 +100,20 @@ pub fn yearly(
   timers: [Timer?],
 ) -> Text {
   passes = trials.count(trial => trial.verdict() != :unsuitable)
+  names = StageNames(crop)
   var timer_rows = List<List<Text>>()
   for at, stage in crop.stages {
     timer = timers[at] else continue
-    timer_rows.push(["Timer for {stage.name}: {advice(timer.setting, timer.total_hours)}"])
+    name = names.printed(stage.name)
+    timer_rows.push(["Timer for {name}: {advice(timer.setting, timer.total_hours)}"])
   }
 
   heading("{crop.name} on {name_date(date)}", "passes in {years(passes, trials.size)}")
-    + sowing_table(climate, crop, trials)
+    + sowing_table(climate, crop, names, trials)
     + indented_table(timer_rows)
 }
 
-fn sowing_table(climate: Climate, crop: Crop, sowings: [Sowing]) -> Text {
+fn sowing_table(climate: Climate, crop: Crop, names: StageNames, sowings: [Sowing]) -> Text {
   var rows = List<List<Text>>()
   for sowing in sowings {
     var lines = List<Text>()
@@ -131,7 +125,9 @@ fn sowing_table(climate: Climate, crop: Crop, sowings: [Sowing]) -> Text {
         :ruled_out(_) => true
       }
 
-      if is_decisive { lines.push(describe(climate, crop.stages[at], run.outcome)) }
+      if is_decisive {
+        lines.push(describe(climate, names, crop.stages[at], run.outcome))
+      }
     }
 
     rows.push(["{climate.day(sowing.start).date}", sowing.verdict().name, lines[0]])
@@ -143,9 +139,10 @@ fn sowing_table(climate: Climate, crop: Crop, sowings: [Sowing]) -> Text {
 
 // One sowing, with a line for each growing day.
 pub fn daily(climate: Climate, crop: Crop, sowing: Sowing) -> Text {
+  names = StageNames(crop)
   var text = heading(crop.name, sowing.verdict().name)
   for at, run in sowing.runs {
-    description = describe(climate, crop.stages[at], run.outcome)
+    description = describe(climate, names, crop.stages[at], run.outcome)
     text += "\n{printf.replace_control_chars(description)}\n"
     text += stage_table(climate, crop.stages[at], run)
   }
@@ -191,15 +188,17 @@ pub fn assumptions(climate: Climate, lamp: Lamp) -> Text {
   text
 }
 
-fn describe(climate: Climate, stage: Stage, outcome: Outcome) -> Text {
-  match outcome {
-    :met => "{stage.name}: within its limits"
+fn describe(climate: Climate, names: StageNames, stage: Stage, outcome: Outcome) -> Text {
+  details: Text = match outcome {
+    :met => "within its limits"
     :needs_lamps(shortage, lighting) =>
-      "{explain(climate, stage, shortage)}; " + advice(lighting.setting, [lighting.total_hours])
+      "{explain(climate, stage, shortage)}; {advice(lighting.setting, [lighting.total_hours])}"
     :ruled_out(shortage) if shortage is :too_little_light(_) => explain(climate, stage, shortage)
       + "; the lamp can't make it up in {number(stage.max_day_length)} h a day"
     :ruled_out(shortage) => explain(climate, stage, shortage)
   }
+
+  "{names.printed(stage.name)}: {details}"
 }
 
 fn advice(setting: LampSetting, total_hours: [Hours]) -> Text {
@@ -230,7 +229,7 @@ fn explain(climate: Climate, stage: Stage, shortage: Shortage) -> Text {
       "{number(day.day_length)} h on {day.date}, needs {number(stage.min_day_length)}"
   }
 
-  "{stage.name}: {label(climate, shortage.kind())} ({figures})"
+  "{label(climate, shortage.kind())} ({figures})"
 }
 
 fn label(climate: Climate, shortage: ShortageKind) -> Text {

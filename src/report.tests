@@ -1,6 +1,6 @@
 import random
 import ./greenhouse/climate { Day }
-import ./greenhouse/samples { leafing, mild_days, random_crop }
+import ./greenhouse/samples { leafing, mild_days, random_crop, salad }
 
 test "each shortage is given with its own figures" {
   climate = Climate.new(mild_days(1))
@@ -16,8 +16,9 @@ test "each shortage is given with its own figures" {
       "too little light (1 of 10 mol/m² a day); the lamp can't make it up in 16 h a day",
     ),
   ]
+  names = StageNames(salad())
   for (shortage, words) in cases {
-    expect describe(climate, leafing(), :ruled_out(shortage)) == "leafing: {words}"
+    expect describe(climate, names, leafing(), :ruled_out(shortage)) == "leafing: {words}"
   }
 }
 
@@ -182,6 +183,31 @@ test "a name can't forge a line of a calendar or a timer, or send a command from
     + yearly(climate, crop, on, sown, timers.set_timers(climate, crop, sown))
   expect text.contains("Timer for x") and text.contains("killing night")
   expect not text.contains("\n  forged") and not text.contains("\u{1b}")
+}
+
+test "every report numbers the stages itself, if two of their names would be printed alike" {
+  // A sowing is lit for five days in each stage, and the frost rules out a weekly one in its
+  // second.
+  var days = mild_days(365).map(day => Day { ..day, light: 9 })
+  days[103].low = -1
+  climate = Climate.new(days)
+  crop = Crop {
+    name: "Pea",
+    stages: [Stage { ..leafing(), name: "a\t" }, Stage { ..leafing(), name: "a\n" }],
+  }
+
+  assessment = assessments.assess(climate, crop, 200)
+  on = month_day(0)
+  sown = trials.sow_yearly(climate, crop, 200, on)
+  for text in [
+    summary(climate, crop, assessment),
+    weekly(climate, crop, assessment.weeks),
+    daily(climate, crop, assessment.weeks[0]),
+    sowing_calendar(climate, crop, calendars.plan_year(climate, crop, 200)),
+    yearly(climate, crop, on, sown, timers.set_timers(climate, crop, sown)),
+  ] {
+    expect text.contains("a\u{fffd} (stage 2): ") and not text.contains("a\u{fffd}: ")
+  }
 }
 
 test "both figures in a count of years are written the same way" {
