@@ -22,18 +22,22 @@ pub fn summary(climate: Climate, crop: Crop, assessment: Assessment) -> Text {
     window_row(climate, assessment.weeks[window.start..window.end], window.verdict)
   })
 
+  crop_heading(climate, crop, assessment.verdict())
+    + indented_table(windows + ruled_out_rows(climate, crop, assessment))
+}
+
+fn ruled_out_rows(climate: Climate, crop: Crop, assessment: Assessment) -> List<List<Text>> {
   // Neighboring weeks can share a line, but a date between two weeks has its own.
-  var groups = assessment.weeks.chunks_by(sowing => sowing.cause(crop))
-  for setbacks in assessment.setbacks { groups.append(setbacks.chunks(1).list()) }
-  groups.sort_by(group => group[0].start)
+  var stretches = assessment.weeks.chunks_by(sowing => sowing.cause(crop))
+  for setbacks in assessment.setbacks { stretches.append(setbacks.chunks(1).list()) }
+  stretches.sort_by(stretch => stretch[0].start)
+
   names = StageNames(crop)
-  ruled_out = groups.filter_map(group => {
-    cause = try group[0].cause(crop)
-    row: List<Text> = ["not", sowing_dates(climate, group), name_cause(climate, names, cause)]
+  stretches.filter_map(stretch => {
+    cause = try stretch[0].cause(crop)
+    row: List<Text> = ["not", sowing_dates(climate, stretch), name_cause(climate, names, cause)]
     row
   })
-
-  crop_heading(climate, crop, assessment.verdict()) + indented_table(windows + ruled_out)
 }
 
 fn window_row(climate: Climate, weeks: [Sowing], verdict: Verdict) -> List<Text> {
@@ -59,21 +63,27 @@ pub fn weekly(climate: Climate, crop: Crop, weeks: [Sowing]) -> Text {
 // When to sow in any year, and how often that has worked.
 pub fn sowing_calendar(climate: Climate, crop: Crop, calendar: Calendar) -> Text {
   names = StageNames(crop)
-  rows = calendar.lines().sorted_by(line => group(line.kind).0).map(line => {
+  rows = calendar.lines().sorted_by(line => Int(section(line.kind))).map(line => {
     dates = span([name_date(month_day(line.first)), name_date(month_day(line.last))])
-    row: List<Text> = [group(line.kind).1, dates, line_details(climate, names, calendar, line)]
+    row: List<Text> = [section(line.kind).word, dates, line_details(climate, names, calendar, line)]
     row
   })
 
   heading(crop.name, calendar.verdict().name) + indented_table(rows)
 }
 
-// Where a kind's lines come in the calendar, and the word that starts them.
-fn group(kind: Kind) -> (Int, Text) {
+// A calendar's sections in the order that they're printed, with the word that starts their lines.
+table Section | word: Str {
+  sow         | "sow"
+  risk        | "risk"
+  avoid       | "not"
+}
+
+fn section(kind: Kind) -> Section {
   match kind {
-    :sow | :sow_with_lamps => (1, "sow")
-    :risk(_) => (2, "risk")
-    :avoid(_) => (3, "not")
+    :sow | :sow_with_lamps => :sow
+    :risk(_) => :risk
+    :avoid(_) => :avoid
   }
 }
 
