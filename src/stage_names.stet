@@ -4,22 +4,20 @@ import unicode
 import ./greenhouse/crops { Crop }
 
 // Two names that differ only in characters that can't be shown would be printed alike. If a crop
-// has such names, each of its stages is given its number, and otherwise `numbers` is empty.
-pub type StageNames { numbers: Map<Text, Int> }
+// has such names, each of its stages is given its number, and otherwise `numbered` is empty.
+pub type StageNames { numbered: Map<Text, Text> }
 
 pub fn StageNames.new(crop: Crop) -> StageNames {
-  var numbers = Map<Text, Int>()
+  var numbered = Map<Text, Text>()
   if has_lookalikes(crop, as_heading) or has_lookalikes(crop, as_table_cell) {
-    for at, stage in crop.stages { numbers[stage.name] = at + 1 }
+    for at, stage in crop.stages { numbered[stage.name] = "{stage.name} (stage {at + 1})" }
   }
 
-  StageNames { numbers }
+  StageNames { numbered }
 }
 
 // Takes the name that a stage has in its crop.
-pub fn StageNames.printed(self, name: Str) -> Text {
-  if @numbers.get(name) is some(number) { "{name} (stage {number})" } else { name }
-}
+pub fn StageNames.printed(self, name: Str) -> Str { @numbered.get(name) else name }
 
 fn has_lookalikes(crop: Crop, shown: fn(Str) -> Text) -> Bool {
   Set.of(crop.stages.map(stage => shown(stage.name))).size < crop.stages.size

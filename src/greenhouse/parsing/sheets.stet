@@ -38,8 +38,16 @@ pub fn Sheet.new(text: Str, separator: Separator, columns: [Text]) -> Sheet {
 
   // If the header can't be read, `rows` says why.
   header = read_header(text, separator) else return Sheet { separator, text: strict }
-  refuse_repeated_columns(header, columns)
-  Sheet { separator, text: with_unique_headings(strict, separator, header) }
+  changes = number_repeats(header, columns)
+  if changes.is_empty() { return Sheet { separator, text: strict } }
+
+  // This reads the whole file, so it names a stray quote before the faults of any earlier rows.
+  writer = csv.Writer.for_programs(separator)
+  renamed = csv.with_changes(strict, writer, changes) catch csv.MissingRow(_) {
+    panic("the header was just read")
+  }
+
+  Sheet { separator, text: renamed }
 }
 
 // Returns a reader for the rows below the header, which finds a cell by its column's name. It fails
@@ -111,23 +119,15 @@ fn has_date(cell: Str) -> Bool {
   shape.contains("0000-00-00")
 }
 
-fn refuse_repeated_columns(header: Header, columns: [Text]) {
-  var seen = Set<Text>()
-  for heading in header.headings {
-    name = column_name(heading)
-    if columns.has(name) and not seen.add(name) {
-      fail RepeatedColumn { line: header.line, column: name }
-    }
-  }
-}
-
-// csv's reader refuses any name that's repeated, so this numbers the repeats. It only adds to a
-// heading, since taking a line break out would change the line numbers. If there are repeats, it
-// reads the whole file, and so names a stray quote before the faults of any earlier rows.
-fn with_unique_headings(take strict: Text, separator: Separator, header: Header) -> Text {
+// csv's reader refuses any name that's repeated, so this returns changes that number the repeats,
+// and fails if one of them is among `columns`. A change only adds to a heading, since taking a line
+// break out would change the line numbers.
+fn number_repeats(header: Header, columns: [Text]) -> List<csv.Change> {
   var seen = Set<Text>(), changes = List<csv.Change>()
   for at, heading in header.headings {
-    if heading.is_empty() or seen.add(column_name(heading)) { continue }
+    name = column_name(heading)
+    if heading.is_empty() or seen.add(name) { continue }
+    if columns.has(name) { fail RepeatedColumn { line: header.line, column: name } }
     var numbered = "{heading} {at + 1}"
     while not seen.add(column_name(numbered)) { numbered += " {at + 1}" }
 
@@ -135,8 +135,5 @@ fn with_unique_headings(take strict: Text, separator: Separator, header: Header)
     changes.push(:set(header.line, at, numbered))
   }
 
-  if changes.is_empty() { return strict }
-  csv.with_changes(strict, csv.Writer.for_programs(separator), changes) catch csv.MissingRow(_) {
-    panic("the header was just read")
-  }
+  changes
 }
