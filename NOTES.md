@@ -32,6 +32,8 @@ These are the ones that neither SPEC.md nor README.md gives.
   digits in the form 2026-01-31 count as a date, even 2026-02-30. A lone CR is a line break too.
 - A reading halfway between two hundredths is rounded to the even one. A crop's limit that has too
   many decimal places is refused.
+- Different crops may use the same stage names. A crop that repeats one is refused even if `--crop`
+  picks another.
 
 ### A sowing
 - The sowing day is the first stage's first day. A stage ends on the day that completes its warmth,
@@ -39,10 +41,12 @@ These are the ones that neither SPEC.md nor README.md gives.
 - A sowing is ruled out by its first stage that lamps can't save. Of that stage's shortages, the
   first of these is named: killing night, killing heat, too little warmth, days too long, the end of
   the records, too little light, days too short.
+- Short days alone never rule a sowing out, since the lamp can always lengthen them.
 - With less than a year of records, a sowing that outlasts them doesn't pass. "Unsuitable so far"
   only heads a crop in the summary and `--weeks`, whatever ruled it out. Each sowing, and `--sow`,
   still say "unsuitable".
-- A repeated year keeps all of its 365 or 366 days, so each leap day can shift it by a day against
+- A repeated year starts from the date a year before the first unrecorded one, or March 1 for a
+  February 29. It keeps all of its 365 or 366 days, so each leap day can shift it by a day against
   the calendar. It repeats until the calendar ends, on 9999-12-31. A stage that's still unfinished
   then is "never warm enough", which takes the place of the end of the records.
 - If two of a crop's stage names differ only in characters that a report replaces or leaves out, such
@@ -58,11 +62,11 @@ These are the ones that neither SPEC.md nor README.md gives.
 
 ### Lamps and timers
 - Lamps add no warmth. Shading and heating are never suggested.
-- Lamps lengthen all the days of a stage to one length: the shortest whole quarter of an hour that
-  is enough, or the stage's maximum if that comes first.
-- The hours in daylight are the same on every day of the stage, but a day with less daylight gets
-  just what it has. So the figure may be above what any day has: 10.25 h, where all of a 10.1 h day
-  is needed.
+- Lamps lengthen all the days of a stage to one length, which is a whole quarter of an hour, or the
+  stage's maximum if that comes first.
+- The hours in daylight are whole quarters too, and the same on every day of the stage, but a day
+  with less daylight gets just what it has. So the figure may be above what any day has: 10.25 h,
+  where all of a 10.1 h day is needed.
 - A timer's lamp hours are what it would run in each passing trial, even one that needed no lamps.
 - `--spare` gives no timer to a stage that has none, and leaves each trial's own advice as it is.
 - Spare time that doesn't fit within the stage's maximum day length goes in daylight unrounded: with

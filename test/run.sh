@@ -25,8 +25,6 @@ expect_exit 0 "$PROGRAM" reykjavik.csv crops.json
 expect_text out 'Tomato: suitable'
 expect_text out 'Spinach: marginal'
 expect_text out 'Soybean: unsuitable'
-
-# README.md quotes these lines.
 expect_text out 'sow  2026-09-03 to 2026-10-15  harvest 2026-10-14 to 2026-12-30, with 14.8 to 673.5 lamp hours'
 expect_text out 'not  2026-06-25 to 2026-08-27  leafing: days too long'
 expect_text out 'not  2026-10-22 to 2026-12-03  leafing: too little warmth'
@@ -34,7 +32,7 @@ expect_text out 'not  2026-10-22 to 2026-12-03  leafing: too little warmth'
 expect_exit 0 "$PROGRAM" reykjavik.csv crops.json --crop spinach --sow 2026-10-01
 expect_text out '; lengthen days to 14 h, and add 1.25 h a day in daylight, with 398.25 lamp hours'
 
-# It quotes these too, from the sample of several years.
+# The reports on the sample of several years.
 cp "$examples/five-years.csv" .
 expect_exit 0 "$PROGRAM" five-years.csv crops.json --crop spinach --calendar
 expect_text out 'Spinach: marginal'
